@@ -1,0 +1,161 @@
+// A closed cord on a square grid, and the moves that may be made on it.
+//
+// The cord runs down or up its first column to its first row, along that row to its second column,
+// and so on, until its last row leads back to its first column. So it can only be one closed loop.
+// Crossings aren't stored, since the vertical strand is always on top.
+import ./order { Order }
+
+pub table Axis | across: Axis {
+  row          | :column
+  column       | :row
+}
+
+// A row or a column, counted from the top or the left.
+pub data Line { axis: Axis, place: Size }
+
+// Where the cord's run in a row or a column begins and ends.
+pub data Run { low: Size, high: Size }
+
+// `back` is up or left, and `on` is down or right.
+pub type Way = back | on
+
+pub type Move =
+  | swap(Line)       // with the next line
+  | roll(Axis, Way)  // shifts every line, and carries the one that falls off to the opposite side
+
+// The size of the plain square.
+pub const smallest_size = 2
+
+pub type Grid { pub readonly columns: Order, pub readonly rows: Order }
+  claim @columns.size() == @rows.size() and @rows.size() >= smallest_size
+
+// Takes the columns and the rows in the order that the cord visits them.
+pub fn Grid.of(columns: [Size], rows: [Size]) -> Grid? {
+  if columns.size != rows.size or rows.size < smallest_size { return none }
+  Grid { columns: try Order.of(columns), rows: try Order.of(rows) }
+}
+
+pub fn Grid.size(self) -> Size { @rows.size() }
+
+pub fn Grid.order(self, axis: Axis) -> read Order {
+  match axis {
+    :row => @rows
+    :column => @columns
+  }
+}
+
+// The run of the cord's row or column at `index`.
+pub fn Grid.run_at(self, axis: Axis, index: Size) -> Run {
+  require index < @size()
+
+  last = @size() - 1
+  (from, to) = match axis {
+    :row => (@columns.places[index], @columns.places[if index == last { 0 } else { index + 1 }])
+    :column => (@rows.places[if index == 0 { last } else { index - 1 }], @rows.places[index])
+  }
+
+  Run { low: min(from, to), high: max(from, to) }
+}
+
+pub fn Grid.run(self, line: Line) -> Run {
+  require line.place < @size()
+
+  claim result.low < result.high < @size()
+
+  @run_at(line.axis, @order(line.axis).index_of(line.place))
+}
+
+pub fn Line.next(self) -> Line { Line { axis: @axis, place: @place + 1 } }
+
+// Whether each run has one end inside the other, and one end outside it.
+fn interleave(a: Run, b: Run) -> Bool {
+  a.low < b.low < a.high < b.high or b.low < a.low < b.high < a.high
+}
+
+spec fn are_nested(a: Run, b: Run) -> Bool {
+  (a.low <= b.low and b.high <= a.high) or (b.low <= a.low and a.high <= b.high)
+}
+
+spec fn are_clear(a: Run, b: Run) -> Bool { a.high <= b.low or b.high <= a.low }
+
+// Picture a run as an arch that stands on its two ends, as tall as it's long. A row's arch hangs
+// below the grid and a column's rises above it, which keeps the vertical strand on top. In a swap,
+// two arches slide through one plane, and this says which points of that plane an arch takes up.
+spec fn is_on_arch(run: Run, along: Int, height: Int) -> Bool {
+  top = run.high - run.low
+  is_on_leg = (along == run.low or along == run.high) and 0 <= height <= top
+  is_on_leg or (height == top and run.low <= along <= run.high)
+}
+
+// Two runs that end in the same line are joined there by the cord.
+spec fn are_joined_at(a: Run, b: Run, along: Int) -> Bool {
+  (along == a.low or along == a.high) and (along == b.low or along == b.high)
+}
+
+spec fn pass_without_touching(a: Run, b: Run) -> Bool {
+  every along: Int {
+    every height: Int {
+      if is_on_arch(a, along, height) and is_on_arch(b, along, height) {
+        are_joined_at(a, b, along)
+      }
+    }
+  }
+}
+
+pub fn Grid.allows(self, move: Move) -> Bool {
+  // Neighbors may be swapped exactly when their runs are nested or clear of each other.
+  claim if move is :swap(line) and line.place + 1 < @size() {
+    result
+      == (are_nested(@run(line), @run(line.next())) or are_clear(@run(line), @run(line.next())))
+  }
+
+  // **No swap passes the cord through itself.** Two runs that cover the same span are a whole
+  // cord by themselves, the plain square, which a swap just turns over.
+  claim if result and move is :swap(line) and @size() > smallest_size {
+    pass_without_touching(@run(line), @run(line.next()))
+  }
+
+  claim if move is :roll(_, _) { result }
+
+  match move {
+    :swap(line) => line.place + 1 < @size() and not interleave(@run(line), @run(line.next()))
+    :roll(_, _) => true
+  }
+}
+
+// Whether `after` is the same cord, with each line along `axis` carried to `destination(place)`.
+spec fn carries(before: Grid, after: Grid, axis: Axis, destination: fn(Int) -> Int) -> Bool {
+  after.order(axis.across) == before.order(axis.across) and every i in 0..before.size() {
+    after.order(axis).places[i] == destination(before.order(axis).places[i])
+  }
+}
+
+spec fn exchanged(place: Int, a: Int, b: Int) -> Int {
+  if place == a { b } else if place == b { a } else { place }
+}
+
+pub fn Grid.after(self, move: Move) -> Grid {
+  proved require @allows(move)
+
+  // A move does what it says, and nothing more.
+  claim match move {
+    :swap(line) => carries(self, result, line.axis, at => exchanged(at, line.place, line.place + 1))
+    :roll(axis, :back) => carries(self, result, axis, at => (at - 1).floor_mod(@size()))
+    :roll(axis, :on) => carries(self, result, axis, at => (at + 1).floor_mod(@size()))
+  }
+
+  match move {
+    :swap(line) => @with_order(line.axis, @order(line.axis).swapped(line.place))
+    :roll(axis, :back) => @with_order(axis, @order(axis).rolled_back())
+    :roll(axis, :on) => @with_order(axis, @order(axis).rolled_on())
+  }
+}
+
+fn Grid.with_order(self, axis: Axis, take order: Order) -> Grid {
+  proved require order.size() == @size()
+
+  match axis {
+    :row => Grid { columns: @columns, rows: order }
+    :column => Grid { columns: order, rows: @rows }
+  }
+}

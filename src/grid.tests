@@ -1,0 +1,48 @@
+import ./alexander { fingerprint, fingerprint_of }
+import ./samples { SmallSize, any_grid, column, grid_of, row, trefoil }
+
+test "a grid is square, and at least 2 by 2" {
+  expect Grid.of([0], [0]) is none and Grid.of([0, 1], [0, 1, 2]) is none
+}
+
+test "a run goes from one corner of the cord to the next" {
+  expect trefoil().run(row(0)) == Run { low: 0, high: 2 }
+  expect trefoil().run(row(3)) == Run { low: 0, high: 3 }
+  expect trefoil().run(column(0)) == Run { low: 0, high: 3 }
+  expect trefoil().run(column(4)) == Run { low: 2, high: 4 }
+}
+
+test "runs that are nested, clear or end to end may swap" {
+  nested = grid_of([0, 3, 1, 2], [0, 2, 1, 3])
+  expect nested.allows(:swap(row(0)))
+  expect nested.after(:swap(row(0))) == grid_of([0, 3, 1, 2], [1, 2, 0, 3])
+  expect grid_of([0, 1, 2, 3], [0, 2, 1, 3]).allows(:swap(row(0)))
+  expect grid_of([0, 1, 2], [0, 1, 2]).allows(:swap(row(0)))
+}
+
+test "no lines of the smallest trefoil may swap" {
+  expect not trefoil().allows(:swap(Line { axis: each(Axis.all), place: each(0..6) }))
+}
+
+test "a roll carries an edge to the opposite side" {
+  expect trefoil().after(:roll(:row, :back)) == grid_of([0, 2, 4, 1, 3], [4, 1, 3, 0, 2])
+  expect trefoil().after(:roll(:column, :on)) == grid_of([1, 3, 0, 2, 4], [0, 2, 4, 1, 3])
+}
+
+test "the fingerprint tells a knot from a loop, and notices a forbidden swap" {
+  expect fingerprint(grid_of([0, 1], [0, 1])) == 1
+  expect fingerprint(trefoil()) == fingerprint_of([1, -1, 1]) and fingerprint(trefoil()) != 1
+  expect fingerprint(trefoil().with_order(:row, trefoil().rows.swapped(0))) == 1
+}
+
+test "no allowed move changes the knot" (size: SmallSize, seed: u64) {
+  cord = any_grid(size, seed)
+  knot = fingerprint(cord)
+  for axis in Axis.all {
+    var moves: List<Move> = [:roll(axis, :back), :roll(axis, :on)]
+    for place in 0..size { moves.push(:swap(Line { axis, place })) }
+    for move in moves {
+      if cord.allows(move) { expect fingerprint(cord.after(move)) == knot }
+    }
+  }
+}
