@@ -22,6 +22,7 @@ pub type Way = back | on
 pub type Move =
   | swap(Line)       // with the next line
   | roll(Axis, Way)  // shifts every line, and carries the one that falls off to the opposite side
+  | remove_kink(Line)
 
 // The size of the plain square.
 pub const smallest_size = 2
@@ -64,6 +65,8 @@ pub fn Grid.run(self, line: Line) -> Run {
 
   @run_at(line.axis, @order(line.axis).index_of(line.place))
 }
+
+pub fn Run.length(self) -> Int { @high - @low }
 
 pub fn Line.next(self) -> Line { Line { axis: @axis, place: @place + 1 } }
 
@@ -117,10 +120,33 @@ pub fn Grid.allows(self, move: Move) -> Bool {
 
   claim if move is :roll(_, _) { result }
 
+  // A kink is a run with no line between its ends, so there's no strand for it to be caught on.
+  claim if move is :remove_kink(line) and line.place < @size() {
+    result == (@size() > smallest_size and @run(line).high == @run(line).low + 1)
+  }
+
   match move {
     :swap(line) => line.place + 1 < @size() and not interleave(@run(line), @run(line.next()))
     :roll(_, _) => true
+    :remove_kink(line) => line.place < @size() and @is_kink(line)
   }
+}
+
+fn Grid.is_kink(self, line: Line) -> Bool {
+  require line.place < @size()
+
+  @size() > smallest_size and @run(line).length() == 1
+}
+
+pub fn Grid.kinks(self) -> List<Line> {
+  var kinks = List<Line>()
+  for axis in Axis.all {
+    for place in 0..@size() {
+      if @is_kink(Line { axis, place }) { kinks.push(Line { axis, place }) }
+    }
+  }
+
+  kinks
 }
 
 // Whether `after` is the same cord, with each line along `axis` carried to `destination(place)`.
@@ -134,6 +160,14 @@ spec fn exchanged(place: Int, a: Int, b: Int) -> Int {
   if place == a { b } else if place == b { a } else { place }
 }
 
+// Whether `after` lacks only the cord's line at `index`, and has the others in the same order.
+spec fn drops(before: Order, after: Order, index: Int) -> Bool {
+  after.size() == before.size() - 1 and every i in 0..after.size() {
+    kept = before.places[if i < index { i } else { i + 1 }]
+    after.places[i] == if kept > before.places[index] { kept - 1 } else { kept }
+  }
+}
+
 pub fn Grid.after(self, move: Move) -> Grid {
   proved require @allows(move)
 
@@ -142,13 +176,40 @@ pub fn Grid.after(self, move: Move) -> Grid {
     :swap(line) => carries(self, result, line.axis, at => exchanged(at, line.place, line.place + 1))
     :roll(axis, :back) => carries(self, result, axis, at => (at - 1).floor_mod(@size()))
     :roll(axis, :on) => carries(self, result, axis, at => (at + 1).floor_mod(@size()))
+    :remove_kink(line) => {
+      index = @order(line.axis).index_of(line.place)
+      drops(@columns, result.columns, index) and drops(@rows, result.rows, index)
+    }
   }
 
   match move {
     :swap(line) => @with_order(line.axis, @order(line.axis).swapped(line.place))
     :roll(axis, :back) => @with_order(axis, @order(axis).rolled_back())
     :roll(axis, :on) => @with_order(axis, @order(axis).rolled_on())
+    :remove_kink(line) => {
+      // The cord's row and column at one index meet at a corner. One of them is the kink, and the
+      // run in the other joins up with the run beside it, at the kink's far end.
+      index = @order(line.axis).index_of(line.place)
+      Grid { columns: @columns.without(index), rows: @rows.without(index) }
+    }
   }
+}
+
+// Adds `line` to the grid, with a kink in it, which the cord reaches at `index`. That splits a run
+// in two, and `side` says where the new half goes.
+pub fn Grid.with_kink(self, line: Line, index: Size, side: Way) -> Grid {
+  require line.place <= @size(), index < @size()
+
+  claim result.allows(:remove_kink(line)) and result.after(:remove_kink(line)) == self
+
+  beside = match line.axis {
+    :row => @columns.places[index]
+    :column => @rows.places[if index == 0 { @size() - 1 } else { index - 1 }]
+  }
+
+  gap = if side is :back { beside } else { beside + 1 }
+  (column, row) = if line.axis is :row { (gap, line.place) } else { (line.place, gap) }
+  Grid { columns: @columns.with_line(index, column), rows: @rows.with_line(index, row) }
 }
 
 fn Grid.with_order(self, axis: Axis, take order: Order) -> Grid {

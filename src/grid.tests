@@ -29,6 +29,21 @@ test "a roll carries an edge to the opposite side" {
   expect trefoil().after(:roll(:column, :on)) == grid_of([1, 3, 0, 2, 4], [0, 2, 4, 1, 3])
 }
 
+test "removing a kink shrinks the grid, down to the square" {
+  stair = grid_of([0, 1, 2], [0, 1, 2])
+  expect stair.kinks() == [row(0), row(1), column(1), column(2)]
+  expect not stair.allows(:remove_kink(row(2))) and not stair.allows(:remove_kink(row(3)))
+  square = stair.after(:remove_kink(each(stair.kinks())))
+  expect square.size() == smallest_size and square.kinks().is_empty()
+}
+
+test "a kink can be added anywhere, and leaves the knot as it was" {
+  line = Line { axis: each(Axis.all), place: each(0..=5) }
+  kinked = trefoil().with_kink(line, each(0..5), each(Way.all))
+  expect kinked.size() == 6 and kinked.kinks().has(line)
+  expect fingerprint(kinked) == fingerprint(trefoil())
+}
+
 test "the fingerprint tells a knot from a loop, and notices a forbidden swap" {
   expect fingerprint(grid_of([0, 1], [0, 1])) == 1
   expect fingerprint(trefoil()) == fingerprint_of([1, -1, 1]) and fingerprint(trefoil()) != 1
@@ -40,7 +55,10 @@ test "no allowed move changes the knot" (size: SmallSize, seed: u64) {
   knot = fingerprint(cord)
   for axis in Axis.all {
     var moves: List<Move> = [:roll(axis, :back), :roll(axis, :on)]
-    for place in 0..size { moves.push(:swap(Line { axis, place })) }
+    for place in 0..size {
+      moves += [:swap(Line { axis, place }), :remove_kink(Line { axis, place })]
+    }
+
     for move in moves {
       if cord.allows(move) { expect fingerprint(cord.after(move)) == knot }
     }
