@@ -1,0 +1,52 @@
+// A tangle, together with the way back to the shape that it was made from.
+import ./grid { Axis, Grid, Line, Move, Way }
+import ./shape { Shape }
+
+// `stages` begins with the shape and ends with the tangle, and `moves_back[i]` leads from stage
+// `i + 1` to stage `i`.
+pub type Puzzle {
+  pub readonly shape: Shape,
+  pub readonly stages: List<Grid>,
+  pub readonly moves_back: List<Move>,
+}
+  // **The player's own moves lead from the tangle to its shape.** So a plain loop can be solved.
+  claim @stages.size == @moves_back.size + 1 and @stages[0] == @shape.grid()
+  claim every i in 0..@moves_back.size {
+    @stages[i + 1].allows(@moves_back[i]) and @stages[i + 1].after(@moves_back[i]) == @stages[i]
+  }
+
+// One step of a scramble.
+pub type Twist = swap(Line) | roll(Axis, Way) | add_kink(line: Line, index: Size, side: Way)
+
+// Returns the twisted grid and the move that restores it, or none if the twist isn't legal there.
+pub fn twisted(cord: Grid, twist: Twist) -> (Grid, Move)? {
+  claim if result is some((after, back)) { after.allows(back) and after.after(back) == cord }
+
+  match twist {
+    :swap(line) => if cord.allows(:swap(line)) {
+      (cord.after(:swap(line)), :swap(line))
+    } else {
+      none
+    }
+    :roll(axis, :back) => (cord.after(:roll(axis, :back)), :roll(axis, :on))
+    :roll(axis, :on) => (cord.after(:roll(axis, :on)), :roll(axis, :back))
+    :add_kink(line, index, side) => {
+      if line.place > cord.size() or index >= cord.size() { return none }
+      (cord.with_kink(line, index, side), :remove_kink(line))
+    }
+  }
+}
+
+pub fn Puzzle.new(shape: Shape) -> Puzzle {
+  Puzzle { shape, stages: [shape.grid()], moves_back: [] }
+}
+
+pub fn Puzzle.tangle(self) -> read Grid { @stages[@moves_back.size] }
+
+// Tangles the cord further. Returns false, and does nothing, if the twist isn't legal.
+pub fn Puzzle.twist(edit self, twist: Twist) -> Bool {
+  (cord, back) = twisted(@tangle(), twist) else return false
+  @stages.push(cord)
+  @moves_back.push(back)
+  true
+}
