@@ -68,7 +68,37 @@ pub fn Grid.run(self, line: Line) -> Run {
 
 pub fn Run.length(self) -> Int { @high - @low }
 
+// Whether the run passes this place on its way from one end to the other.
+pub fn Run.passes(self, place: Int) -> Bool { @low < place < @high }
+
+pub fn Grid.crossing_count(self) -> Int {
+  var count = 0
+  for row_index, row in @rows.places {
+    across = @run_at(:row, row_index)
+    for index, column in @columns.places {
+      if across.passes(column) and @run_at(:column, index).passes(row) { count += 1 }
+    }
+  }
+
+  count
+}
+
 pub fn Line.next(self) -> Line { Line { axis: @axis, place: @place + 1 } }
+
+// The neighboring line, where opposite edges count as neighbors.
+pub fn Grid.beside(self, line: Line, way: Way) -> Line {
+  step = if way is :back { -1 } else { 1 }
+  Line { axis: line.axis, place: (line.place + step).floor_mod(@size()) }
+}
+
+// The move that would take a line to the place beside it: a swap, or at the edge a roll.
+pub fn Grid.slide(self, line: Line, way: Way) -> Move {
+  match way {
+    :back if line.place > 0 => :swap(@beside(line, :back))
+    :on if line.place + 1 < @size() => :swap(line)
+    else => :roll(line.axis, way)
+  }
+}
 
 // Whether each run has one end inside the other, and one end outside it.
 fn interleave(a: Run, b: Run) -> Bool {

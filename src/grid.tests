@@ -64,3 +64,11 @@ test "no allowed move changes the knot" (size: SmallSize, seed: u64) {
     }
   }
 }
+
+test "sliding a line swaps it, or rolls it off the edge" {
+  expect trefoil().slide(row(2), :back) == :swap(row(1))
+  expect trefoil().slide(column(2), :on) == :swap(column(2))
+  expect trefoil().slide(row(0), :back) == :roll(:row, :back)
+  expect trefoil().slide(column(4), :on) == :roll(:column, :on)
+  expect trefoil().beside(row(0), :back) == row(4) and trefoil().beside(row(4), :on) == row(0)
+}

@@ -19,3 +19,7 @@ test "each shape has the polynomial of its name, so each knot is truly knotted" 
 }
 
 test "no knot has a kink left in it" { expect each(Shape.all).grid().kinks().is_empty() }
+
+test "each shape is drawn with its fewest crossings" {
+  expect Shape.all.map(shape => shape.grid().crossing_count()) == [0, 3, 4, 5, 5, 6, 6, 6]
+}

@@ -1,0 +1,31 @@
+import ./alexander { fingerprint }
+
+fn dealt(size: TangleSize, seed: u64) -> Puzzle {
+  var rng = random.new(seed)
+  deal(size, edit rng)
+}
+
+test "a tangle has its size, is the knot that it's said to be, and can be undone to it" {
+  size = each(7, 8, 9, 10, 16)
+  puzzle = dealt(size, u64(each(0..8)))
+  var cord: Grid = puzzle.tangle()
+  expect cord.size() == size and fingerprint(cord) == fingerprint(puzzle.shape.grid())
+
+  for move in reverse puzzle.moves_back {
+    expect cord.allows(move)
+    cord = cord.after(move)
+  }
+
+  expect cord == puzzle.shape.grid()
+}
+
+test "loops and knots come about equally often, and look alike" {
+  puzzles = List.filled_by(60, seed => dealt(10, u64(seed)))
+  expect 20 <= puzzles.count(puzzle => puzzle.shape.is_knot()) <= 40
+  expect Set.of(puzzles.map(puzzle => puzzle.shape)).size >= 6
+  for puzzle in puzzles {
+    expect 14 <= puzzle.tangle().crossing_count() <= 18 and puzzle.tangle().kinks().is_empty()
+  }
+}
+
+test "a seed always deals the same puzzle" { expect dealt(9, 5) == dealt(9, 5) }
