@@ -1,6 +1,9 @@
-// Grids for the tests.
+// Grids and puzzles for the tests.
 import random
 import ./grid { Grid, Line }
+import ./puzzle { Puzzle }
+import ./scramble
+import ./shape { Shape }
 
 pub type SmallSize = Size where 2 <= it <= 12
 
@@ -18,4 +21,9 @@ pub fn any_grid(size: SmallSize, seed: u64) -> Grid {
   var rng = random.new(seed)
   lines: List<Size> = List.filled_by(size, place => place)
   grid_of(rng.sample(lines, size), rng.sample(lines, size))
+}
+
+pub fn scrambled(shape: Shape) -> Puzzle {
+  var rng = random.new(1)
+  scramble.scramble(shape, 7, edit rng)
 }

@@ -1,0 +1,90 @@
+// One puzzle as it's being played: the moves so far, and the verdict.
+import ./grid { Grid, Move, smallest_size }
+import ./puzzle { Puzzle }
+
+const points_per_line = 10
+
+pub type Outcome =
+  | open
+  | untied
+  | called(size_left: Size)  // rightly, with the grid shrunk to this size
+  | miscalled
+
+// `stages` begins with the tangle, and `moves[i]` leads from stage `i` to stage `i + 1`.
+pub type Round {
+  pub readonly puzzle: Puzzle,
+  pub readonly stages: List<Grid>,
+  pub readonly moves: List<Move> = [],
+  pub readonly outcome: Outcome = :open,
+}
+  // The cord got from the tangle to where it is by allowed moves alone.
+  claim @stages.size == @moves.size + 1 and @stages[0] == @puzzle.tangle()
+  claim every i in 0..@moves.size {
+    @stages[i].allows(@moves[i]) and @stages[i].after(@moves[i]) == @stages[i + 1]
+  }
+
+  // A call is judged by what the tangle was made from.
+  claim if @outcome is :called(_) { @puzzle.shape.is_knot() }
+  claim if @outcome is :miscalled { not @puzzle.shape.is_knot() }
+
+  // **A tangle is settled only once.**
+  claim every method { @puzzle == old @puzzle }
+  claim every method { old @outcome is :open or @outcome == old @outcome }
+
+pub fn Round.new(take puzzle: Puzzle) -> Round { Round { stages: [puzzle.tangle()], puzzle } }
+
+pub fn Round.cord(self) -> read Grid { @stages[@moves.size] }
+
+// Returns false if the move is refused. Moves can still be made after the verdict.
+pub fn Round.play(edit self, move: Move) -> Bool {
+  claim result == (old self).cord().allows(move)
+  claim if result { @moves == old @moves + [move] } else { self == old self }
+  claim if old @outcome is :open {
+    @outcome == if result and @cord().size() == smallest_size { :untied } else { :open }
+  }
+
+  if not @cord().allows(move) { return false }
+  cord = @cord().after(move)
+  if @outcome is :open and cord.size() == smallest_size { @outcome = :untied }
+  @stages.push(cord)
+  @moves.push(move)
+  true
+}
+
+// Returns false if there's no move to take back.
+pub fn Round.undo(edit self) -> Bool {
+  claim result == ((old @moves).size > 0)
+  claim if result { @stages == (old @stages)[..(old @moves).size] } else { self == old self }
+  claim @outcome == old @outcome
+
+  if @moves.is_empty() { return false }
+  _ = @moves.pop()
+  _ = @stages.pop()
+  true
+}
+
+pub fn Round.call_knot(edit self) {
+  claim if old @outcome is :open {
+    if @puzzle.shape.is_knot() { @outcome is :called(_) } else { @outcome is :miscalled }
+  }
+
+  claim @stages == old @stages
+
+  if @outcome is not :open { return }
+  @outcome = if @puzzle.shape.is_knot() { :called(@cord().size()) } else { :miscalled }
+}
+
+pub fn Round.is_won(self) -> Bool { @outcome is :untied | :called(_) }
+
+// A wrong call loses as much as a blind right one wins, so guessing doesn't pay.
+pub fn Round.stake(self) -> Int { points_per_line * @puzzle.tangle().size() }
+
+pub fn Round.points(self) -> Int {
+  size = @puzzle.tangle().size()
+  match @outcome {
+    :open => 0
+    :untied => @stake() + points_per_line * (size - smallest_size)
+    :called(size_left) => @stake() + points_per_line * (size - size_left)
+    :miscalled => -@stake()
+  }
+}
