@@ -13,6 +13,13 @@ pub table Axis | across: Axis {
 // A row or a column, counted from the top or the left.
 pub data Line { axis: Axis, place: Size }
 
+// Where a column meets a row.
+pub data Spot { column: Size, row: Size }
+
+pub fn Spot.line(self, axis: Axis) -> Line {
+  Line { axis, place: if axis is :row { @row } else { @column } }
+}
+
 // Where the cord's run in a row or a column begins and ends.
 pub data Run { low: Size, high: Size }
 

@@ -1,0 +1,119 @@
+// Draws the cord, as large as it will fit.
+import extra/tui { Frame, Style }
+import ./grid { Axis, Grid, Line, Spot }
+
+// What to pick out on the cord.
+pub data Marks { cursor: Spot? = none, in_the_way: List<Line> = [] }
+
+// Each has its own lines, so that they differ without color too. At a corner, the later one wins.
+// The corners are top left, top right, bottom left and bottom right.
+table Weight | horizontal: Str | vertical: Str | corners: [Str; 4] {
+  plain      | "─"             | "│"           | ["╭", "╮", "╰", "╯"]
+  selected   | "━"             | "┃"           | ["┏", "┓", "┗", "┛"]
+  blocked    | "═"             | "║"           | ["╔", "╗", "╚", "╝"]
+}
+
+type Pen { weight: Weight, style: Style }
+
+pub const cursor_style = Style { color: :numbered(214), bold: true }
+pub const kink_style = Style { color: :numbered(40), bold: true }
+pub const blocked_style = Style { color: :numbered(196), bold: true }
+
+// The cord shades from blue to violet and back along its length, which helps the eye to follow it.
+const shades: [u8] = [38, 39, 33, 69, 105, 141, 177, 135, 99, 63, 27, 32]
+
+// Room around the grid for the cursor's arrows.
+const side_margin = 2
+const top_margin = 1
+
+// Where the rows, or the columns, fall on the screen.
+type Scale { first: Int, pitch: Int }
+
+fn Scale.cell(self, place: Int) -> Int { @first + place * @pitch }
+
+// Centers `count` lines in the room. If they don't fit, scrolls to keep the focus in sight.
+fn Scale.fitted(count: Int, pitch: Int, room: Int, margin: Int, focus: Int) -> Scale {
+  spare = room - ((count - 1) * pitch + 1)
+  first = if spare >= 0 { spare / 2 } else { (room / 2 - focus * pitch).clamp(spare, 0) }
+  Scale { first: margin + first, pitch }
+}
+
+type Layout { x: Scale, y: Scale }
+
+// A cell is about twice as tall as it's wide. Columns need a cell between them, to show crossings.
+fn layout(frame: Frame, size: Int, focus: Spot) -> Layout {
+  width = frame.columns - 2 * side_margin
+  height = frame.rows - top_margin
+  widest = max((width - 1) / (size - 1), 2)
+  row_pitch = max(min((height - 1) / (size - 1), widest / 2), 1)
+  Layout {
+    x: Scale.fitted(size, min(widest, 2 * row_pitch + 2), width, side_margin, focus.column),
+    y: Scale.fitted(size, row_pitch, height, top_margin, focus.row),
+  }
+}
+
+fn pen(cord: Grid, marks: Marks, axis: Axis, index: Size) -> Pen {
+  line = Line { axis, place: cord.order(axis).places[index] }
+  if marks.in_the_way.has(line) { return Pen { weight: :blocked, style: blocked_style } }
+
+  is_selected = marks.cursor is some(cursor) and cursor.line(axis) == line
+  style = if cord.allows(:remove_kink(line)) {
+    kink_style
+  } else if is_selected {
+    cursor_style
+  } else {
+    Style { color: :numbered(shades[index * shades.size / cord.size()]) }
+  }
+
+  Pen { weight: if is_selected { :selected } else { :plain }, style }
+}
+
+pub fn draw(edit frame: Frame, cord: Grid, marks: Marks) {
+  size = cord.size()
+  at = layout(frame, size, marks.cursor else Spot { column: size / 2, row: size / 2 })
+  for row in 0..size {
+    for column in 0..size {
+      frame.put(at.x.cell(column), at.y.cell(row), "·", Style { dim: true })
+    }
+  }
+
+  // The columns are drawn after the rows, which puts them on top.
+  for index in 0..size {
+    draw_row(edit frame, at, cord, index, pen(cord, marks, :row, index))
+  }
+
+  for index in 0..size { draw_column(edit frame, at, cord, index, marks) }
+
+  if marks.cursor is some(cursor) {
+    frame.put(at.x.cell(cursor.column), max(at.y.first - top_margin, 0), "▼", cursor_style)
+    frame.put(max(at.x.first - side_margin, 0), at.y.cell(cursor.row), "▶", cursor_style)
+  }
+}
+
+fn draw_row(edit frame: Frame, at: Layout, cord: Grid, index: Size, ink: Pen) {
+  run = cord.run_at(:row, index)
+  strand = ink.weight.horizontal.repeat(run.length() * at.x.pitch)
+  frame.put(at.x.cell(run.low), at.y.cell(cord.rows.places[index]), strand, ink.style)
+}
+
+// Draws a column's run, and the corners at its ends.
+fn draw_column(edit frame: Frame, at: Layout, cord: Grid, index: Size, marks: Marks) {
+  column = cord.columns.places[index]
+  run = cord.run_at(:column, index)
+  ink = pen(cord, marks, :column, index)
+  x = at.x.cell(column)
+  for y in at.y.cell(run.low) + 1..at.y.cell(run.high) {
+    // Where there's room, a gap on each side shows that a row passes underneath.
+    if at.x.pitch >= 6 { frame.put(x - 1, y, "   ", Style {}) }
+    frame.put(x, y, ink.weight.vertical, ink.style)
+  }
+
+  for row in [run.low, run.high] {
+    row_index = cord.rows.index_of(row)
+    row_ink = pen(cord, marks, :row, row_index)
+    corner_ink = if Int(row_ink.weight) > Int(ink.weight) { row_ink } else { ink }
+    is_right = cord.run_at(:row, row_index).high == column
+    corner = (if row == run.high { 2 } else { 0 }) + (if is_right { 1 } else { 0 })
+    frame.put(x, at.y.cell(row), corner_ink.weight.corners[corner], corner_ink.style)
+  }
+}

@@ -1,0 +1,74 @@
+import ./samples { SmallSize, any_grid, row, trefoil }
+
+fn picture(cord: Grid, marks: Marks, size: (Int, Int)) -> List<Text> {
+  var frame = Frame.new(size)
+  draw(edit frame, cord, marks)
+  frame.text().lines().map(line => Text(line.trim_end()))
+}
+
+test "the vertical strand is on top" {
+  expect picture(trefoil(), Marks {}, (21, 6)) == [
+    "",
+    "  ╭───────╮   ·   ·",
+    "  │   ╭───│───╮   ·",
+    "  │   │   ╰───│───╮",
+    "  ╰───│───────╯   │",
+    "  ·   ╰───────────╯",
+  ]
+}
+
+test "the cursor and the strands in the way stand out without color" {
+  marks = Marks { cursor: Spot { column: 1, row: 2 }, in_the_way: [row(0)] }
+  expect picture(trefoil(), marks, (21, 6)) == [
+    "      ▼",
+    "  ╔═══════╗   ·   ·",
+    "  │   ┏───│───╮   ·",
+    "▶ │   ┃   ┗━━━│━━━┓",
+    "  ╰───┃───────╯   │",
+    "  ·   ┗───────────╯",
+  ]
+}
+
+// Follows the drawn cord as a player would, and returns the cells where it turns.
+fn corners_along(cells: List<List<Char>>) -> List<(Int, Int)> {
+  top = cells.find_where(line => line.has('╭')) else panic("there's no cord")
+  start = (cells[top].find('╭') else panic("there's no corner"), top)
+  var corners: List<(Int, Int)> = [start], x: Int = start.0, y: Int = top, step = (1, 0)
+  loop {
+    x += step.0
+    y += step.1
+    if (x, y) == start { return corners }
+    cell = cells[y][x]
+    if cell is '╭' | '╮' | '╰' | '╯' {
+      corners.push((x, y))
+      step = if step.0 != 0 {
+        (0, if cell is '╭' | '╮' { 1 } else { -1 })
+      } else {
+        (if cell is '╭' | '╰' { 1 } else { -1 }, 0)
+      }
+    } else if step.0 == 0 {
+      expect cell == '│'  // A vertical strand is never broken.
+    } else {
+      expect cell == '─' or cells[y][x - 1..=x + 1].has('│')
+    }
+  }
+}
+
+test "the picture is the cord" (size: SmallSize, seed: u64, extra_width: u8, extra_height: u8) {
+  cord = any_grid(size, seed)
+  lines = picture(cord, Marks {}, (28 + extra_width / 2, 13 + extra_height / 8))
+  corners = corners_along(lines.map(line => line.char_list()))
+  xs = Set.of(corners.map(corner => corner.0)).keys().sorted()
+  ys = Set.of(corners.map(corner => corner.1)).keys().sorted()
+  expect corners.size == 2 * size and xs.size == size and ys.size == size
+  for place, y in ys {
+    run = cord.run(row(place))
+    expect corners.has((xs[run.low], y)) and corners.has((xs[run.high], y))
+  }
+}
+
+test "a grid that doesn't fit scrolls to the cursor" {
+  cursor = Spot { column: each(0, 6, 11), row: each(0, 6, 11) }
+  lines = picture(any_grid(12, 1), Marks { cursor }, (14, 6))
+  expect lines[0].contains("▼") and lines.any(line => line.starts_with("▶"))
+}
