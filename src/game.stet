@@ -1,0 +1,33 @@
+// A run of rounds, with the level and the score.
+import random { Rng }
+import ./round { Round }
+import ./scramble
+
+pub type Level = Size where it >= 1
+
+pub type Game { pub round: Round, pub readonly level: Level, earlier_points: Int = 0, rng: Rng }
+
+// The first tangle is 7 by 7, and each level adds a row and a column.
+fn deal_round(level: Level, edit rng: Rng) -> Round {
+  Round.new(scramble.deal(6 + level, edit rng))
+}
+
+pub fn Game.new(level: Level, seed: u64) -> Game {
+  var rng = random.new(seed)
+  Game { round: deal_round(level, edit rng), level, rng }
+}
+
+pub fn Game.score(self) -> Int { @earlier_points + @round.points() }
+
+// Deals the next tangle, which is bigger after a win. Returns false if this one isn't settled.
+pub fn Game.advance(edit self) -> Bool {
+  claim result == (old @round.outcome is not :open)
+  claim @level == old @level + if (old @round).is_won() { 1 } else { 0 }
+  claim @score() == (old self).score()
+
+  if @round.outcome is :open { return false }
+  @earlier_points += @round.points()
+  if @round.is_won() { @level += 1 }
+  @round = deal_round(@level, edit @rng)
+  true
+}

@@ -1,0 +1,24 @@
+import ./samples { scrambled }
+
+test "a tangle can't be skipped" {
+  var game = Game.new(1, 1)
+  expect not game.advance() and game.round == Game.new(1, 1).round
+}
+
+test "tangles get bigger with each win, and the points add up" {
+  var game = Game.new(1, u64(each(1, 2))), total = 0
+  for size in 7..12 {
+    expect game.round.cord().size() == size
+    for move in game.round.puzzle.moves_back.reversed() { expect game.round.play(move) }
+    if game.round.puzzle.shape.is_knot() { game.round.call_knot() }
+    total += game.round.points()
+    expect game.round.is_won() and game.advance() and game.score() == total
+  }
+}
+
+test "a wrong call costs points, and the next tangle is the same size" {
+  var game = Game.new(1, 1)
+  game.round = Round.new(scrambled(:plain_loop))
+  game.round.call_knot()
+  expect game.advance() and game.score() == -70 and game.round.cord().size() == 7
+}
