@@ -70,7 +70,7 @@ fn pen(cord: Grid, marks: Marks, axis: Axis, index: Size) -> Pen {
 
 pub fn draw(edit frame: Frame, cord: Grid, marks: Marks) {
   size = cord.size()
-  at = layout(frame, size, marks.cursor else Spot { column: size / 2, row: size / 2 })
+  at = layout(frame, size, marks.cursor else cord.middle())
   for row in 0..size {
     for column in 0..size {
       frame.put(at.x.cell(column), at.y.cell(row), "·", Style { dim: true })

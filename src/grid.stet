@@ -20,6 +20,15 @@ pub fn Spot.line(self, axis: Axis) -> Line {
   Line { axis, place: if axis is :row { @row } else { @column } }
 }
 
+// The spot that's level with this one, on that line.
+pub fn Spot.on(self, line: Line) -> Spot {
+  if line.axis is :row {
+    Spot { ..self, row: line.place }
+  } else {
+    Spot { ..self, column: line.place }
+  }
+}
+
 // Where the cord's run in a row or a column begins and ends.
 pub data Run { low: Size, high: Size }
 
@@ -44,6 +53,8 @@ pub fn Grid.of(columns: [Size], rows: [Size]) -> Grid? {
 }
 
 pub fn Grid.size(self) -> Size { @rows.size() }
+
+pub fn Grid.middle(self) -> Spot { Spot { column: @size() / 2, row: @size() / 2 } }
 
 pub fn Grid.order(self, axis: Axis) -> read Order {
   match axis {
