@@ -22,6 +22,10 @@ pub fn App.new(take game: Game) -> App { App { cursor: game.round.cord().middle(
 
 pub fn App.cord(self) -> read Grid { @game.round.cord() }
 
+pub fn App.in_the_way(self) -> List<Line> {
+  if @notice is some(:refused(move)) { @cord().in_the_way(move) } else { [] }
+}
+
 pub fn App.act(edit self, action: Action) {
   @notice = none
   before: Grid = @cord()

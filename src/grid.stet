@@ -197,6 +197,47 @@ pub fn Grid.kinks(self) -> List<Line> {
   kinks
 }
 
+// The strands that stop a move. For a swap, they're the two runs and the two strands that hook them
+// together. For a run that's too long to be a kink, they're it and the lines between its ends.
+pub fn Grid.in_the_way(self, move: Move) -> List<Line> {
+  claim if @allows(move) { result.is_empty() }
+  claim if move is :swap(line) and line.place + 1 < @size() and not @allows(move) {
+    result.size == 4
+      and result[0] == line
+      and result[1] == line.next()
+      and hooks(@run(line), @run(line.next()), line.axis, result[2])
+      and hooks(@run(line.next()), @run(line), line.axis, result[3])
+  }
+
+  match move {
+    _ if @allows(move) => []
+    :swap(line) if line.place + 1 < @size() => {
+      (first, second) = (@run(line), @run(line.next()))
+      axis = line.axis.across
+      [
+        line,
+        line.next(),
+        Line { axis, place: if second.passes(first.low) { first.low } else { first.high } },
+        Line { axis, place: if first.passes(second.low) { second.low } else { second.high } },
+      ]
+    }
+    :remove_kink(line) if line.place < @size() => {
+      run = @run(line)
+      var strands: List<Line> = [line]
+      for place in run.low + 1..run.high { strands.push(Line { axis: line.axis.across, place }) }
+      strands
+    }
+    else => []  // The move is off the grid.
+  }
+}
+
+// Whether `strand` leaves an end of `run` that lies inside `other`. Both runs are along `axis`.
+spec fn hooks(run: Run, other: Run, axis: Axis, strand: Line) -> Bool {
+  strand.axis != axis
+    and (strand.place == run.low or strand.place == run.high)
+    and other.low < strand.place < other.high
+}
+
 // Whether `after` is the same cord, with each line along `axis` carried to `destination(place)`.
 spec fn carries(before: Grid, after: Grid, axis: Axis, destination: fn(Int) -> Int) -> Bool {
   after.order(axis.across) == before.order(axis.across) and every i in 0..before.size() {

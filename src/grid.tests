@@ -72,3 +72,8 @@ test "sliding a line swaps it, or rolls it off the edge" {
   expect trefoil().slide(column(4), :on) == :roll(:column, :on)
   expect trefoil().beside(row(0), :back) == row(4) and trefoil().beside(row(4), :on) == row(0)
 }
+
+test "the strands in the way of a swap, and of a run that isn't a kink" {
+  expect trefoil().in_the_way(:swap(row(0))) == [row(0), row(1), column(2), column(1)]
+  expect trefoil().in_the_way(:remove_kink(column(0))) == [column(0), row(1), row(2)]
+}

@@ -34,7 +34,7 @@ pub fn show(edit app: App) {
   if ui.is_pressed(:char('q')) { ui.quit() }
 
   header(app)
-  marks = board.Marks { cursor: app.cursor }
+  marks = board.Marks { cursor: app.cursor, in_the_way: app.in_the_way() }
   ui.canvas((edit frame) => board.draw(edit frame, app.cord(), marks))
   ui.styled_text([status(app)], align: :center)
   key_row([
@@ -71,7 +71,9 @@ fn status(app: App) -> Run {
 
 fn explain(notice: Notice) -> Text {
   match notice {
-    :refused(_) => "That move isn't allowed."
+    :refused(:swap(line)) =>
+      "Blocked: those {line.axis.name}s overlap, and neither is inside the other."
+    :refused(_) => "There's no kink to remove. A kink is a run that's just one step long."
     :nothing_to_undo => "There are no moves to undo."
   }
 }

@@ -73,6 +73,21 @@ test "space finds a kink that isn't selected" {
   expect player.press(up + right + " ").contains("2×2")
 }
 
+test "a refused swap changes nothing, and shows the strands in the way until the next key" {
+  var player = Player.new(Puzzle.new(:trefoil), (80, 10))
+  start = player.press("")
+  blocked = player.press("w")
+  expect blocked.contains("Blocked: those rows overlap")
+  expect blocked.contains(each("│   ╔═══║═══╗   ·", "│   │   ╚═══║═══╗"))
+  expect player.app.game.round.moves.is_empty() and player.press(up + down) == start
+}
+
+test "space with no kink shows what's between the run's ends" {
+  var player = Player.new(Puzzle.new(:trefoil))
+  expect player.press(" ").contains(each("no kink to remove", "═", "║"))
+  expect player.app.in_the_way() == [row(2), column(3)] and player.app.game.round.moves.is_empty()
+}
+
 test "undo goes back to the start, and says when it's there" {
   var player = Player.new(one_kink())
   start = player.press("")
