@@ -8,13 +8,21 @@ pub type Action =
   | roll(Axis, Way)
   | remove_kink
   | undo
+  | ask_to_call
+  | confirm_call
+  | next_tangle
+  | dismiss
 
 // Why the last action did nothing.
-pub type Notice = refused(Move) | nothing_to_undo
+pub type Notice = refused(Move) | nothing_to_undo | not_settled
+
+// A mode other than `playing` lasts only until the next action, so every key works in each of them.
+pub type Mode = playing | confirming_call
 
 pub type App {
   pub readonly game: Game,
   pub readonly cursor: Spot,
+  pub readonly mode: Mode = :playing,
   pub readonly notice: Notice? = none,
 }
 
@@ -28,6 +36,7 @@ pub fn App.in_the_way(self) -> List<Line> {
 
 pub fn App.act(edit self, action: Action) {
   @notice = none
+  mode = replace(edit @mode, :playing)
   before: Grid = @cord()
   match action {
     :select(axis, way) => @cursor = @cursor.on(before.beside(@cursor.line(axis), way))
@@ -35,9 +44,17 @@ pub fn App.act(edit self, action: Action) {
     :roll(axis, way) => @play(:roll(axis, way))
     :remove_kink => @play(:remove_kink(likeliest_kink(before, @cursor)))
     :undo => if not @game.round.undo() { @notice = :nothing_to_undo }
+    :ask_to_call => if @game.round.outcome is :open { @mode = :confirming_call }
+    :confirm_call => if mode is :confirming_call { @game.round.call_knot() }
+    :next_tangle => return @next_tangle()
+    :dismiss => {}
   }
 
   @cursor = follow(@cursor, before, @cord())
+}
+
+fn App.next_tangle(edit self) {
+  if @game.advance() { @cursor = @cord().middle() } else { @notice = :not_settled }
 }
 
 fn App.play(edit self, move: Move) {

@@ -3,6 +3,7 @@ import extra/term_ui as ui
 import extra/tui { Key, Run, Style }
 import ./app { Action, App, Notice }
 import ./board
+import ./grid { Grid }
 
 const bindings: List<(Key, Action)> = [
   (:up, :select(:row, :back)),
@@ -20,6 +21,11 @@ const bindings: List<(Key, Action)> = [
   (:char(' '), :remove_kink),
   (:char('u'), :undo),
   (:backspace, :undo),
+  (:char('k'), :ask_to_call),
+  (:char('y'), :confirm_call),
+  (:char('n'), :dismiss),
+  (:escape, :dismiss),
+  (:enter, :next_tangle),
 ]
 
 const bold = Style { bold: true }
@@ -43,7 +49,13 @@ pub fn show(edit app: App) {
     ("a d", "slide column"),
     ("W A S D", "roll"),
   ])
-  key_row([("space", "remove kink"), ("u", "undo"), ("q", "quit")])
+  verdict_key = if app.game.round.outcome is :open {
+    ("k", "it's a knot!")
+  } else {
+    ("enter", "next")
+  }
+
+  key_row([("space", "remove kink"), ("u", "undo"), verdict_key, ("q", "quit")])
 }
 
 fn header(app: App) {
@@ -61,7 +73,25 @@ fn status(app: App) -> Run {
     return Run { text: explain(notice), style: board.blocked_style }
   }
 
-  kinks = app.cord().kinks().size
+  round = app.game.round
+  if app.mode is :confirming_call {
+    text = "Call it a knot? It's final, and a wrong call costs {round.stake()}. Press y or n."
+    return Run { text, style: board.cursor_style }
+  }
+
+  (text, style) = match round.outcome {
+    :open => return advice(app.cord())
+    :untied => ("A plain loop, and you untied it!", board.kink_style)
+    :called(_) => ("Right, it's a {round.puzzle.shape.title}!", board.kink_style)
+    :miscalled => ("Wrong, it's a plain loop.", board.blocked_style)
+  }
+
+  sign = if round.points() > 0 { "+" } else { "" }
+  Run { text: "{text} {sign}{round.points()} points. Press Enter for the next.", style }
+}
+
+fn advice(cord: Grid) -> Run {
+  kinks = cord.kinks().size
   if kinks == 0 {
     return Run { text: "Slide the strands until a run is just one step long." }
   }
@@ -75,6 +105,7 @@ fn explain(notice: Notice) -> Text {
       "Blocked: those {line.axis.name}s overlap, and neither is inside the other."
     :refused(_) => "There's no kink to remove. A kink is a run that's just one step long."
     :nothing_to_undo => "There are no moves to undo."
+    :not_settled => "Untie this one first, or call it a knot."
   }
 }
 

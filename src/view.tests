@@ -1,9 +1,11 @@
 // A Session runs the view with no terminal.
+import random
 import ./game { Game }
-import ./grid { Spot }
+import ./grid { Line, Move, Spot }
 import ./puzzle { Puzzle }
 import ./round { Round }
 import ./samples { column, row, scrambled }
+import ./scramble { scramble }
 
 const up = "\x1b[A"
 const down = "\x1b[B"
@@ -93,6 +95,68 @@ test "undo goes back to the start, and says when it's there" {
   start = player.press("")
   expect player.press("wwdAu\x7fuu") == start
   expect player.press("u").contains("no moves to undo")
+}
+
+test "the square wins, and Enter deals a bigger tangle" {
+  var player = Player.new(one_kink())
+  expect player.press("\r").contains("Untie this one first")
+  expect player.press(" ").contains("you untied it! +40 points")
+  expect player.press("\r").contains(each("8×8", "Level 2   Score 40"))
+}
+
+test "a call counts only when y follows k" {
+  var player = Player.new(scrambled(:trefoil))
+  expect player.press("k").contains("Call it a knot?")
+  _ = player.press(each("n", "u", up, "\r") + "y")
+  expect player.app.game.round.outcome == :open
+  expect player.press("ky").contains("Right, it's a trefoil knot! +70 points")
+}
+
+test "a wrong call stands, and undo still works" {
+  var player = Player.new(scrambled(:plain_loop))
+  expect player.press("Wkyu").contains("Wrong, it's a plain loop. -70 points")
+  expect player.app.game.round.moves.is_empty()
+  expect player.press("ky\r").contains(each("7×7", "Level 1   Score -70"))
+}
+
+// Uses the arrows, and then the key for the move.
+fn Player.make(edit self, move: Move) {
+  keys = match move {
+    :roll(:row, way) => if way is :back { "W" } else { "S" }
+    :roll(:column, way) => if way is :back { "A" } else { "D" }
+    :swap(line) => @keys_to(line) + if line.axis is :row { "s" } else { "d" }
+    :remove_kink(line) => {
+      @keys_to(line)
+        + @keys_to(Line { axis: line.axis.across, place: @app.cord().run(line).low })
+        + " "
+    }
+  }
+
+  _ = @press(keys)
+}
+
+fn Player.keys_to(self, line: Line) -> Text {
+  steps = (line.place - @app.cursor.line(line.axis).place).floor_mod(@app.cord().size())
+  (if line.axis is :row { down } else { right }).repeat(steps)
+}
+
+test "the keys can solve a dealt loop" {
+  var rng = random.new(each(0..6))
+  puzzle = scramble(:plain_loop, each(7, 11), edit rng)
+  var player = Player.new(puzzle)
+  for stage, move in reverse puzzle.moves_back {
+    player.make(move)
+
+    // Where two kinks share a corner, Space may take either, so compare the cords and not the
+    // moves.
+    cord = puzzle.stages[stage]
+    expect player.app.cord().size() == cord.size()
+    for place in 0..cord.size() {
+      expect player.app.cord().run(row(place)) == cord.run(row(place))
+    }
+  }
+
+  expect player.press("").contains("you untied it!")
 }
 
 test "a screen of any size can be drawn" (columns: u8, rows: u8) {
