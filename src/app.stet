@@ -11,13 +11,17 @@ pub type Action =
   | ask_to_call
   | confirm_call
   | next_tangle
+  | watch_answer
   | dismiss
 
 // Why the last action did nothing.
 pub type Notice = refused(Move) | nothing_to_undo | not_settled
 
 // A mode other than `playing` lasts only until the next action, so every key works in each of them.
-pub type Mode = playing | confirming_call
+pub type Mode =
+  | playing
+  | confirming_call
+  | watching(stage: Size)  // of the puzzle, counting down to its shape
 
 pub type App {
   pub readonly game: Game,
@@ -29,6 +33,10 @@ pub type App {
 pub fn App.new(take game: Game) -> App { App { cursor: game.round.cord().middle(), game } }
 
 pub fn App.cord(self) -> read Grid { @game.round.cord() }
+
+pub fn App.cord_on_show(self) -> read Grid {
+  if @mode is :watching(stage) { @game.round.puzzle.stages[stage] } else { @cord() }
+}
 
 pub fn App.in_the_way(self) -> List<Line> {
   if @notice is some(:refused(move)) { @cord().in_the_way(move) } else { [] }
@@ -47,6 +55,7 @@ pub fn App.act(edit self, action: Action) {
     :ask_to_call => if @game.round.outcome is :open { @mode = :confirming_call }
     :confirm_call => if mode is :confirming_call { @game.round.call_knot() }
     :next_tangle => return @next_tangle()
+    :watch_answer => @watch_answer()
     :dismiss => {}
   }
 
@@ -55,6 +64,19 @@ pub fn App.act(edit self, action: Action) {
 
 fn App.next_tangle(edit self) {
   if @game.advance() { @cursor = @cord().middle() } else { @notice = :not_settled }
+}
+
+fn App.watch_answer(edit self) {
+  if @game.round.outcome is :open {
+    @notice = :not_settled
+  } else {
+    @mode = :watching(@game.round.puzzle.moves_back.size)
+  }
+}
+
+// Shows the answer's next move. The player's own cord is left as it is.
+pub fn App.step_answer(edit self) {
+  if @mode is :watching(stage) and stage > 0 { @mode = :watching(stage - 1) }
 }
 
 fn App.play(edit self, move: Move) {

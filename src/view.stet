@@ -26,7 +26,10 @@ const bindings: List<(Key, Action)> = [
   (:char('n'), :dismiss),
   (:escape, :dismiss),
   (:enter, :next_tangle),
+  (:char('v'), :watch_answer),
 ]
+
+const answer_pace = 250ms
 
 const bold = Style { bold: true }
 const dim = Style { dim: true }
@@ -39,28 +42,21 @@ pub fn show(edit app: App) {
 
   if ui.is_pressed(:char('q')) { ui.quit() }
 
-  header(app)
-  marks = board.Marks { cursor: app.cursor, in_the_way: app.in_the_way() }
-  ui.canvas((edit frame) => board.draw(edit frame, app.cord(), marks))
-  ui.styled_text([status(app)], align: :center)
-  key_row([
-    ("arrows", "select"),
-    ("w s", "slide row"),
-    ("a d", "slide column"),
-    ("W A S D", "roll"),
-  ])
-  verdict_key = if app.game.round.outcome is :open {
-    ("k", "it's a knot!")
-  } else {
-    ("enter", "next")
+  if app.mode is :watching(stage) and stage > 0 and ui.every("answer", answer_pace) {
+    app.step_answer()
   }
 
-  key_row([("space", "remove kink"), ("u", "undo"), verdict_key, ("q", "quit")])
+  header(app)
+  cursor = if app.mode is :watching(_) { none } else { some(app.cursor) }
+  marks = board.Marks { cursor, in_the_way: app.in_the_way() }
+  ui.canvas((edit frame) => board.draw(edit frame, app.cord_on_show(), marks))
+  ui.styled_text([status(app)], align: :center)
+  key_rows(app)
 }
 
 fn header(app: App) {
-  size = app.cord().size()
-  crossings = app.cord().crossing_count().with_noun("crossing", "crossings")
+  size = app.cord_on_show().size()
+  crossings = app.cord_on_show().crossing_count().with_noun("crossing", "crossings")
   ui.row(gap: 2, () => {
     ui.label(" Knot or Plain Loop", style: bold)
     ui.label("{size}×{size}, {crossings}", style: dim, align: :center, width: :fill)
@@ -77,6 +73,14 @@ fn status(app: App) -> Run {
   if app.mode is :confirming_call {
     text = "Call it a knot? It's final, and a wrong call costs {round.stake()}. Press y or n."
     return Run { text, style: board.cursor_style }
+  }
+
+  if app.mode is :watching(stage) {
+    if stage == 0 {
+      return Run { text: "It's a {round.puzzle.shape.title}.", style: board.kink_style }
+    }
+
+    return Run { text: "Retracing the scramble: {stage.with_noun("move", "moves")} to go." }
   }
 
   (text, style) = match round.outcome {
@@ -107,6 +111,27 @@ fn explain(notice: Notice) -> Text {
     :nothing_to_undo => "There are no moves to undo."
     :not_settled => "Untie this one first, or call it a knot."
   }
+}
+
+fn key_rows(app: App) {
+  key_row([
+    ("arrows", "select"),
+    ("w s", "slide row"),
+    ("a d", "slide column"),
+    ("W A S D", "roll"),
+  ])
+  var keys: List<(Str, Str)> = [("space", "remove kink"), ("u", "undo")]
+  if app.game.round.outcome is :open {
+    keys.push(("k", "it's a knot!"))
+  } else {
+    keys.push(
+      if app.mode is :watching(_) { ("esc", "stop watching") } else { ("v", "watch answer") }
+    )
+    keys.push(("enter", "next"))
+  }
+
+  keys.push(("q", "quit"))
+  key_row(keys)
 }
 
 fn key_row(keys: [(Str, Str)]) {

@@ -6,6 +6,7 @@ import ./puzzle { Puzzle }
 import ./round { Round }
 import ./samples { column, row, scrambled }
 import ./scramble { scramble }
+import ./shape { Shape }
 
 const up = "\x1b[A"
 const down = "\x1b[B"
@@ -117,6 +118,22 @@ test "a wrong call stands, and undo still works" {
   expect player.press("Wkyu").contains("Wrong, it's a plain loop. -70 points")
   expect player.app.game.round.moves.is_empty()
   expect player.press("ky\r").contains(each("7×7", "Level 1   Score -70"))
+}
+
+test "the answer can be watched only after the verdict, and ends at the shape" {
+  (shape, header) =
+    each((Shape.plain_loop, "2×2, 0 crossings"), (Shape.trefoil, "5×5, 3 crossings"))
+  var player = Player.new(scrambled(shape))
+  expect player.press("v").contains("Untie this one first")
+  before = player.press("Wky")
+  expect player.press("v").contains("Retracing the scramble")
+  for _ in player.app.game.round.puzzle.moves_back.reversed() {
+    player.session.advance(answer_pace)
+    _ = player.press("")
+  }
+
+  expect player.press("").contains(each("It's a {shape.title}.", header))
+  expect player.press("n") == before
 }
 
 // Uses the arrows, and then the key for the move.
