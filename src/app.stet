@@ -12,6 +12,7 @@ pub type Action =
   | confirm_call
   | next_tangle
   | watch_answer
+  | toggle_help
   | dismiss
 
 // Why the last action did nothing.
@@ -21,6 +22,7 @@ pub type Notice = refused(Move) | nothing_to_undo | not_settled
 pub type Mode =
   | playing
   | confirming_call
+  | reading_help
   | watching(stage: Size)  // of the puzzle, counting down to its shape
 
 pub type App {
@@ -54,8 +56,9 @@ pub fn App.act(edit self, action: Action) {
     :undo => if not @game.round.undo() { @notice = :nothing_to_undo }
     :ask_to_call => if @game.round.outcome is :open { @mode = :confirming_call }
     :confirm_call => if mode is :confirming_call { @game.round.call_knot() }
-    :next_tangle => return @next_tangle()
+    :next_tangle => if mode is not :reading_help { return @next_tangle() }
     :watch_answer => @watch_answer()
+    :toggle_help => if mode is not :reading_help { @mode = :reading_help }
     :dismiss => {}
   }
 

@@ -3,7 +3,8 @@ import extra/term_ui as ui
 import extra/tui { Key, Run, Style }
 import ./app { Action, App, Notice }
 import ./board
-import ./grid { Grid }
+import ./help
+import ./round { Round }
 
 const bindings: List<(Key, Action)> = [
   (:up, :select(:row, :back)),
@@ -27,6 +28,7 @@ const bindings: List<(Key, Action)> = [
   (:escape, :dismiss),
   (:enter, :next_tangle),
   (:char('v'), :watch_answer),
+  (:char('?'), :toggle_help),
 ]
 
 const answer_pace = 250ms
@@ -45,6 +47,8 @@ pub fn show(edit app: App) {
   if app.mode is :watching(stage) and stage > 0 and ui.every("answer", answer_pace) {
     app.step_answer()
   }
+
+  if app.mode is :reading_help { return help.show() }
 
   header(app)
   cursor = if app.mode is :watching(_) { none } else { some(app.cursor) }
@@ -84,7 +88,7 @@ fn status(app: App) -> Run {
   }
 
   (text, style) = match round.outcome {
-    :open => return advice(app.cord())
+    :open => return advice(round)
     :untied => ("A plain loop, and you untied it!", board.kink_style)
     :called(_) => ("Right, it's a {round.puzzle.shape.title}!", board.kink_style)
     :miscalled => ("Wrong, it's a plain loop.", board.blocked_style)
@@ -94,8 +98,12 @@ fn status(app: App) -> Run {
   Run { text: "{text} {sign}{round.points()} points. Press Enter for the next.", style }
 }
 
-fn advice(cord: Grid) -> Run {
-  kinks = cord.kinks().size
+fn advice(round: Round) -> Run {
+  if round.moves.is_empty() {
+    return Run { text: "Knot or plain loop? Shrink the cord to a square, or call it a knot." }
+  }
+
+  kinks = round.cord().kinks().size
   if kinks == 0 {
     return Run { text: "Slide the strands until a run is just one step long." }
   }
@@ -124,13 +132,11 @@ fn key_rows(app: App) {
   if app.game.round.outcome is :open {
     keys.push(("k", "it's a knot!"))
   } else {
-    keys.push(
-      if app.mode is :watching(_) { ("esc", "stop watching") } else { ("v", "watch answer") }
-    )
+    keys.push(if app.mode is :watching(_) { ("esc", "stop") } else { ("v", "answer") })
     keys.push(("enter", "next"))
   }
 
-  keys.push(("q", "quit"))
+  keys += [("?", "help"), ("q", "quit")]
   key_row(keys)
 }
 

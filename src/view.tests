@@ -1,5 +1,6 @@
 // A Session runs the view with no terminal.
 import random
+import ./alexander { fingerprint }
 import ./game { Game }
 import ./grid { Line, Move, Spot }
 import ./puzzle { Puzzle }
@@ -66,9 +67,9 @@ test "capitals roll the whole grid" {
 test "space removes a kink in a selected line before any other" {
   (keys, kink) = each((up + left, column(0)), (down + right, row(2)))
   var player = Player.new(one_kink())
-  expect player.press(keys).contains("4 kinks to remove")
+  expect player.press("WS" + keys).contains("4 kinks to remove")
   expect player.press(" ").contains("2×2")
-  expect player.app.game.round.moves == [:remove_kink(kink)]
+  expect player.app.game.round.moves[2..] == [:remove_kink(kink)]
 }
 
 test "space finds a kink that isn't selected" {
@@ -174,6 +175,31 @@ test "the keys can solve a dealt loop" {
   }
 
   expect player.press("").contains("you untied it!")
+}
+
+test "the help fits the screen, and goes away" {
+  var player = Player.new(scrambled(:trefoil))
+  start = player.press("")
+  expect player.press("?").contains(each("Shrink the cord", "a knot gets stuck.", "Press Esc"))
+  expect player.press(each("?", "\r", "n")) == start
+}
+
+test "whatever is pressed, the verdict fits the cord, and undo reaches the start" (
+  is_knot: Bool,
+  choices: List<u8>,
+) {
+  var player = Player.new(scrambled(if is_knot { :trefoil } else { :plain_loop }))
+  for choice in choices.first_items(40) {
+    player.session.send_event(:key(bindings[choice % bindings.size].0, :plain))
+    _ = player.press("")
+    cord = player.app.cord()
+    expect player.app.cursor.row < cord.size() and player.app.cursor.column < cord.size()
+    expect fingerprint(cord) == fingerprint(player.app.game.round.puzzle.shape.grid())
+    expect (player.app.notice is some(:refused(_))) == not player.app.in_the_way().is_empty()
+  }
+
+  _ = player.press("u".repeat(player.app.game.round.moves.size))
+  expect player.app.cord() == player.app.game.round.puzzle.tangle()
 }
 
 test "a screen of any size can be drawn" (columns: u8, rows: u8) {
