@@ -11,7 +11,7 @@ import ./game { Game }
 import ./view
 
 // Play has no last level, but a tangle far beyond this one would take minutes to deal.
-type StartingLevel = Size where 1 <= it <= 100
+type StartingLevel = Int where 1 <= it <= 100
 
 // Untangle a cord, or call it a knot.
 data Options {
@@ -46,6 +46,7 @@ fn main() -> u8 {
     return io.report(1, "knot: can't use the terminal: {e}")
   }
 
+  Console.print("Level {app.game.level}, score {app.game.score()}.")
   match ending {
     :quit => 0
     :interrupted => 130  // as a shell reports Ctrl-C

@@ -16,7 +16,7 @@ test "q quits, and the terminal is put back" {
   Stdin.after(1s, "W")
   Stdin.after(2s, "q")
   expect main() == 0 and Terminal.mode is :normal
-  expect Stdout.out.contains("Knot or Plain Loop")
+  expect Stdout.out.contains("Knot or Plain Loop") and Stdout.out.ends_with("Level 1, score 0.\n")
 }
 
 test "Ctrl-C isn't a success" {

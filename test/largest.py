@@ -1,0 +1,32 @@
+#!/usr/bin/env python3
+# Plays the largest tangle that a game can start with, on a small terminal.
+import fcntl
+import os
+import pty
+import select
+import struct
+import subprocess
+import termios
+
+terminal, child_end = pty.openpty()
+fcntl.ioctl(terminal, termios.TIOCSWINSZ, struct.pack("HHHH", 24, 80, 0, 0))
+command = [os.environ["PROGRAM"], "--level", "100", "--seed", "1"]
+game = subprocess.Popen(command, stdin=child_end, stdout=child_end, stderr=child_end)
+
+
+def wait_for(text):
+    output = b""
+    while text.encode() not in output:
+        assert select.select([terminal], [], [], 30)[0], f"it didn't show {text}: {output!r}"
+        output += os.read(terminal, 65536)
+
+
+try:
+    wait_for("106×106")
+    os.write(terminal, b"wasdWASD " * 10 + b"u" * 90 + b"ky")
+    wait_for("1060 points")
+    os.write(terminal, b"q")
+    wait_for("Level 100, score ")
+    assert game.wait(30) == 0
+finally:
+    game.kill()
