@@ -13,6 +13,7 @@ pub type Action =
   | next_tangle
   | watch_answer
   | toggle_help
+  | quit
   | dismiss
 
 // Why the last action did nothing.
@@ -22,6 +23,8 @@ pub type Notice = refused(Move) | nothing_to_undo | not_settled
 pub type Mode =
   | playing
   | confirming_call
+  | confirming_quit
+  | finished
   | reading_help
   | watching(stage: Size)  // of the puzzle, counting down to its shape
 
@@ -59,10 +62,20 @@ pub fn App.act(edit self, action: Action) {
     :next_tangle => if mode is not :reading_help { return @next_tangle() }
     :watch_answer => @watch_answer()
     :toggle_help => if mode is not :reading_help { @mode = :reading_help }
+    :quit => @mode = if mode is :confirming_quit or not @is_under_way() {
+      :finished
+    } else {
+      :confirming_quit
+    }
     :dismiss => {}
   }
 
   @cursor = follow(@cursor, before, @cord())
+}
+
+// The key that quits is beside those that slide, so one slip mustn't end a game that's under way.
+fn App.is_under_way(self) -> Bool {
+  @game.round.outcome is :open and (@game.round.moves.size > 0 or @game.score() != 0)
 }
 
 fn App.next_tangle(edit self) {

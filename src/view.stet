@@ -29,6 +29,7 @@ const bindings: List<(Key, Action)> = [
   (:enter, :next_tangle),
   (:char('v'), :watch_answer),
   (:char('?'), :toggle_help),
+  (:char('q'), :quit),
 ]
 
 const answer_pace = 250ms
@@ -42,7 +43,7 @@ pub fn show(edit app: App) {
     if ui.is_pressed(key) { app.act(action) }
   }
 
-  if ui.is_pressed(:char('q')) { ui.quit() }
+  if app.mode is :finished { ui.quit() }
 
   if app.mode is :watching(stage) and stage > 0 and ui.every("answer", answer_pace) {
     app.step_answer()
@@ -71,6 +72,10 @@ fn header(app: App) {
 fn status(app: App) -> Run {
   if app.notice is some(notice) {
     return Run { text: explain(notice), style: board.blocked_style }
+  }
+
+  if app.mode is :confirming_quit {
+    return Run { text: "Press q again to quit.", style: board.cursor_style }
   }
 
   round = app.game.round

@@ -184,6 +184,16 @@ test "the help fits the screen, and goes away" {
   expect player.press(each("?", "\r", "n")) == start
 }
 
+test "it takes two presses of q to quit in the middle of a tangle" {
+  var player = Player.new(scrambled(:trefoil))
+  expect player.press("Wquq").contains("Knot or plain loop?") and player.session.has_quit()
+
+  player = Player.new(scrambled(:trefoil))
+  expect player.press("WqWq").contains("Press q again") and not player.session.has_quit()
+  _ = player.press("q")
+  expect player.session.has_quit()
+}
+
 test "whatever is pressed, the verdict fits the cord, and undo reaches the start" (
   is_knot: Bool,
   choices: List<u8>,
@@ -192,6 +202,8 @@ test "whatever is pressed, the verdict fits the cord, and undo reaches the start
   for choice in choices.first_items(40) {
     player.session.send_event(:key(bindings[choice % bindings.size].0, :plain))
     _ = player.press("")
+    if player.session.has_quit() { return }
+
     cord = player.app.cord()
     expect player.app.cursor.row < cord.size() and player.app.cursor.column < cord.size()
     expect fingerprint(cord) == fingerprint(player.app.game.round.puzzle.shape.grid())
