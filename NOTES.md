@@ -12,3 +12,14 @@
 5. A refused move changes nothing, and shows me the strands in the way.
 6. Undo always takes back my last move, all the way to the start.
 7. I win only by reaching the square or by rightly calling a knot, and a tangle scores only once.
+
+## Other rules
+- The first tangle is 7 by 7, and there's no last level. `--level` takes 1 to 100.
+- Half of the tangles, at random, are plain loops. The rest are knots of up to six crossings.
+- Loops and knots of one size have about the same number of crossings, so counting doesn't tell them apart.
+- Sliding a row or a column off the edge rolls the grid. The cursor stays with the strands that it selected.
+- Space prefers a kink in a selected line. If there's no kink, it highlights the shorter selected run and the lines between its ends.
+- A tangle can't be skipped. The cord can still be moved after the verdict, but untying it after a wrong call isn't a win.
+- The score can go below zero. Nothing is saved, and the level and the score are printed on the way out.
+- A grid that's too large for the terminal scrolls with the cursor.
+- While a tangle is unsettled, and there are moves or points to lose, `q` has to be pressed twice.
