@@ -28,6 +28,7 @@ pub fn Order.index_of(self, place: Size) -> Size {
 
   claim result < @size() and @places[result] == place
 
+  // There are as many different places as lines, so none is missing, and this never panics.
   proof pigeonhole_in_range(@places, each => each, 0, @size())
   @places.find(place) else panic("the cord visits every line")
 }
