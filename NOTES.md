@@ -12,6 +12,7 @@
 5. A refused move changes nothing, and shows me the strands in the way.
 6. Undo always takes back my last move, all the way to the start.
 7. I win only by reaching the square or by rightly calling a knot, and a tangle scores only once.
+8. Until the verdict, nothing on the screen depends on the answer, except the tangle itself.
 
 ## Other rules
 - The first tangle is 7 by 7, and there's no last level. `--level` takes 1 to 100.

@@ -1,5 +1,13 @@
 import ./samples { column, row }
 
+// The same tangle, with another puzzle's answer and way back. No real puzzle is like that, since
+// its answer would be false, but only code that looks at the answer can tell the two apart.
+pub fn with_answer_of(puzzle: Puzzle, other: Puzzle) -> Puzzle {
+  var changed = copy other
+  changed.stages[other.moves_back.size] = puzzle.tangle()
+  changed
+}
+
 test "a twist that would pass the cord through itself is refused" {
   var puzzle = Puzzle.new(:trefoil)
   expect not puzzle.twist(:swap(row(0))) and not puzzle.twist(:add_kink(row(6), 0, :on))

@@ -1,9 +1,10 @@
 // A Session runs the view with no terminal.
 import random
+import extra/tui { Frame }
 import ./alexander { fingerprint }
 import ./game { Game }
 import ./grid { Line, Move, Spot }
-import ./puzzle { Puzzle }
+import ./puzzle { Puzzle, with_answer_of }
 import ./round { Round }
 import ./samples { column, row, scrambled }
 import ./scramble { scramble }
@@ -22,10 +23,19 @@ fn Player.new(take puzzle: Puzzle, size: (Int, Int) = (80, 24)) -> Player {
   Player { app: App.new(game), session: ui.Session.new(size) }
 }
 
+fn Player.look(edit self) -> Frame {
+  @session.render((edit provider) => with ui.View = edit provider { show(edit @app) })
+}
+
 // Returns the text on the screen afterward.
 fn Player.press(edit self, keys: Str) -> Text {
   @session.send_keys(keys)
-  @session.render((edit provider) => with ui.View = edit provider { show(edit @app) }).text()
+  @look().text()
+}
+
+fn Player.press_key(edit self, key: Key) -> Frame {
+  @session.send_event(:key(key, :plain))
+  @look()
 }
 
 // A 3 by 3 staircase.
@@ -137,9 +147,9 @@ test "the answer can be watched only after the verdict, and ends at the shape" {
   expect player.press("n") == before
 }
 
-// Uses the arrows, and then the key for the move.
-fn Player.make(edit self, move: Move) {
-  keys = match move {
+// The arrows, and then the key for the move.
+fn Player.keys_for(self, move: Move) -> Text {
+  match move {
     :roll(:row, way) => if way is :back { "W" } else { "S" }
     :roll(:column, way) => if way is :back { "A" } else { "D" }
     :swap(line) => @keys_to(line) + if line.axis is :row { "s" } else { "d" }
@@ -149,8 +159,6 @@ fn Player.make(edit self, move: Move) {
         + " "
     }
   }
-
-  _ = @press(keys)
 }
 
 fn Player.keys_to(self, line: Line) -> Text {
@@ -163,7 +171,7 @@ test "the keys can solve a dealt loop" {
   puzzle = scramble(:plain_loop, each(7, 11), edit rng)
   var player = Player.new(puzzle)
   for stage, move in reverse puzzle.moves_back {
-    player.make(move)
+    _ = player.press(player.keys_for(move))
 
     // Where two kinks share a corner, Space may take either, so compare the cords and not the
     // moves.
@@ -200,8 +208,7 @@ test "whatever is pressed, the verdict fits the cord, and undo reaches the start
 ) {
   var player = Player.new(scrambled(if is_knot { :trefoil } else { :plain_loop }))
   for choice in choices.first_items(40) {
-    player.session.send_event(:key(bindings[choice % bindings.size].0, :plain))
-    _ = player.press("")
+    _ = player.press_key(bindings[choice % bindings.size].0)
     if player.session.has_quit() { return }
 
     cord = player.app.cord()
@@ -217,4 +224,71 @@ test "whatever is pressed, the verdict fits the cord, and undo reaches the start
 test "a screen of any size can be drawn" (columns: u8, rows: u8) {
   var player = Player.new(scrambled(:trefoil), (Int(columns), Int(rows)))
   _ = player.press("w")
+}
+
+// Two players at the same tangle, who are to be given different answers.
+type Twins { first: Player, second: Player }
+
+fn Twins.new(puzzle: Puzzle, other: Puzzle) -> Twins {
+  var twins = Twins { first: Player.new(puzzle), second: Player.new(with_answer_of(puzzle, other)) }
+  twins.compare()
+  twins
+}
+
+fn Twins.is_playing(self) -> Bool {
+  @first.app.game.round.outcome is :open and not @first.session.has_quit()
+}
+
+// Until the verdict, every cell has to have the same text and style, now and a while later.
+fn Twins.compare(edit self) {
+  for wait in [0s, 10s] {
+    @first.session.advance(wait)
+    @second.session.advance(wait)
+    (first, second) = (@first.look(), @second.look())
+    if @first.app.game.round.outcome is :open { expect first.runs() == second.runs() }
+    expect @first.session.has_quit() == @second.session.has_quit()
+  }
+}
+
+fn Twins.press_key(edit self, key: Key) {
+  @first.session.send_event(:key(key, :plain))
+  @second.session.send_event(:key(key, :plain))
+  @compare()
+}
+
+fn Twins.press(edit self, keys: Str) {
+  @first.session.send_keys(keys)
+  @second.session.send_keys(keys)
+  @compare()
+}
+
+test "no key gives the answer away before the verdict, whatever is on the screen" {
+  (puzzle, other) = (scrambled(:plain_loop), scrambled(:trefoil))
+  for opening in ["", "W", "k", "?", "Wq", " "] {
+    for (key, _) in bindings {
+      var twins = Twins.new(puzzle, other)
+      twins.press(opening)
+      twins.press_key(key)
+    }
+  }
+}
+
+test "shrinking a tangle doesn't give the answer away" {
+  (shape, other) = each((Shape.plain_loop, Shape.trefoil), (Shape.trefoil, Shape.plain_loop))
+  puzzle = scrambled(shape)
+  var twins = Twins.new(puzzle, scrambled(other))
+  for move in reverse puzzle.moves_back {
+    for keys in ["k", "v", "\r", twins.first.keys_for(move)] { twins.press(keys) }
+  }
+
+  // The twins do have different answers, which a call brings out.
+  twins = Twins.new(puzzle, scrambled(other))
+  expect twins.first.press("ky").contains("Wrong") != twins.second.press("ky").contains("Wrong")
+}
+
+test "no run of keys gives the answer away" (shape: Shape, other: Shape, choices: List<u8>) {
+  var twins = Twins.new(scrambled(shape), Puzzle.new(other))
+  for choice in choices.first_items(30) {
+    if twins.is_playing() { twins.press_key(bindings[choice % bindings.size].0) }
+  }
 }
