@@ -3,7 +3,8 @@ import random
 import extra/tui { Frame }
 import ./alexander { fingerprint }
 import ./game { Game }
-import ./grid { Line, Move, Spot }
+import ./grid { Axis, Way, Line, Move, Spot }
+import ./picture { Picture }
 import ./puzzle { Puzzle, with_answer_of }
 import ./round { Round }
 import ./samples { column, row, scrambled }
@@ -94,6 +95,89 @@ test "a refused swap changes nothing, and shows the strands in the way until the
   expect blocked.contains("Blocked: those rows overlap")
   expect blocked.contains(each("│   ╔═══║═══╗   ·", "│   │   ╚═══║═══╗"))
   expect player.app.game.round.moves.is_empty() and player.press(up + down) == start
+}
+
+test "a refused swap of columns shows both of them, and both hooks" {
+  var player = Player.new(Puzzle.new(:trefoil), (80, 10))
+  expect player.press("d").contains(
+    each(
+      "Blocked: those columns overlap",
+      "╭───────╗   ·   ·",
+      "│   ╔═══║═══╗   ·",
+      "│   │   ╚═══║═══╗",
+      "╰───│───────╝   │",
+      "·   ╰───────────╯",
+    )
+  )
+}
+
+// The strands that leave an end of this line's run between the ends of the other's.
+fn hooks(picture: Picture, line: Line, other: Line) -> List<Line> {
+  (first, last) = picture.ends(line)
+  (low, high) = picture.ends(other)
+  [first, last].filter(strand => low.place < strand.place < high.place)
+}
+
+table slide_key(axis: Axis, way: Way) -> Char {
+  :row    | :back => 'w'
+  :row    | :on   => 's'
+  :column | :back => 'a'
+  :column | :on   => 'd'
+}
+
+test "a slide is refused when the drawn runs hook each other, and then just those strands are red" {
+  (axis, way) = (each(Axis.all), each(Way.all))
+  puzzle = scrambled(each(Shape.plain_loop, Shape.figure_eight))
+  for place in 0..7 {
+    var player = Player.new(puzzle)
+    line = Line { axis, place }
+    _ = player.press(player.keys_to(line))
+    before = Picture(player.look())
+    after = Picture(player.press_key(:char(slide_key(axis, way))))
+
+    var strands = List<Line>()
+    beside = if way is :back { place - 1 } else { place + 1 }
+    if 0 <= beside < 7 {
+      other = Line { axis, place: beside }
+      (mine, theirs) = (hooks(before, line, other), hooks(before, other, line))
+      if mine.size == 1 and theirs.size == 1 { strands = [line, other, mine[0], theirs[0]] }
+    }
+
+    after.expect_in_the_way(strands)
+    expect player.app.game.round.moves.size == if strands.is_empty() { 1 } else { 0 }
+    Picture(player.press_key(:escape)).expect_in_the_way([])
+  }
+}
+
+test "kinks are green, and no other strand is" {
+  puzzle = scrambled(:plain_loop)
+  var player = Player.new(puzzle)
+  for stage, move in reverse puzzle.moves_back {
+    picture = Picture(player.look())
+    var kinks = List<Line>()
+    for place in 0..puzzle.stages[stage + 1].size() {
+      for line in [row(place), column(place)] {
+        (first, last) = picture.ends(line)
+        if last.place == first.place + 1 { kinks.push(line) }
+      }
+    }
+
+    picture.expect_kinks(kinks)
+    _ = player.press(player.keys_for(move))
+  }
+}
+
+test "space with no kink reddens the shorter selected run, and the lines between its ends" {
+  var player = Player.new(scrambled(:figure_eight))
+  selected: List<Line> = [row(each(0..7)), column(each(0, 3, 6))]
+  _ = player.press(selected.map(line => player.keys_to(line)).join(""))
+  picture = Picture(player.press_key(:char(' ')))
+  shorter = selected.min_by(line => picture.ends(line).1.place - picture.ends(line).0.place)
+    else panic("two lines are selected")
+  (first, last) = picture.ends(shorter)
+  var strands: List<Line> = [shorter]
+  for place in first.place + 1..last.place { strands.push(Line { axis: first.axis, place }) }
+  picture.expect_in_the_way(strands)
 }
 
 test "space with no kink shows what's between the run's ends" {

@@ -1,0 +1,80 @@
+// Reads the cord back off the screen as a player would, with no help from the grid or the board.
+import extra/tui { Color, Frame }
+import ./grid { Axis, Line }
+
+pub const red = Color.numbered(196)
+pub const green = Color.numbered(40)
+
+const corners = "╭╮╰╯┏┓┗┛╔╗╚╝"
+const horizontals = "─━═"
+const verticals = "│┃║"
+const doubles = "═║╔╗╚╝"
+
+type Cell { x: Int, y: Int, glyph: Char, color: Color }
+
+fn Cell.is_one_of(self, glyphs: Str) -> Bool { glyphs.char_list().has(@glyph) }
+
+fn Cell.position(self, axis: Axis) -> Int {
+  if axis is :row { @y } else { @x }
+}
+
+// The cells of the cord, and where on the screen its rows and columns are.
+pub type Picture { cells: List<Cell>, rows: List<Int>, columns: List<Int> }
+
+pub fn Picture.new(frame: Frame) -> Picture {
+  var cells = List<Cell>()
+  for y, runs in frame.runs() {
+    var x = 0
+    for run in runs {
+      for glyph in run.text.chars {
+        cell = Cell { x, y, glyph, color: run.style.color }
+        if [corners, horizontals, verticals].any(kind => cell.is_one_of(kind)) { cells.push(cell) }
+        x += 1
+      }
+    }
+  }
+
+  turns = cells.filter(cell => cell.is_one_of(corners))
+  Picture {
+    cells,
+    rows: Set.of(turns.map(cell => cell.y)).keys().sorted(),
+    columns: Set.of(turns.map(cell => cell.x)).keys().sorted(),
+  }
+}
+
+fn Picture.line_at(self, cell: Cell, axis: Axis) -> Line {
+  positions = if axis is :row { @rows } else { @columns }
+  Line { axis, place: positions.find(cell.position(axis)) else panic("a strand is off the grid") }
+}
+
+// The row or the column that a cell of the cord belongs to, or both at a corner.
+fn Picture.lines_of(self, cell: Cell) -> List<Line> {
+  var lines = List<Line>()
+  if not cell.is_one_of(verticals) { lines.push(@line_at(cell, :row)) }
+  if not cell.is_one_of(horizontals) { lines.push(@line_at(cell, :column)) }
+  lines
+}
+
+// The lines that this one turns into at its two corners, in order.
+pub fn Picture.ends(self, line: Line) -> (Line, Line) {
+  turns = @cells.filter(cell => cell.is_one_of(corners) and @lines_of(cell).has(line))
+  [first, last] =
+    turns.map(cell => @line_at(cell, line.axis.across)) else panic("a line has two corners")
+  (first, last)
+}
+
+// Expects these strands to be red and double from end to end, and the rest to be neither.
+pub fn Picture.expect_in_the_way(self, strands: [Line]) {
+  for cell in @cells {
+    is_in_the_way = @lines_of(cell).any(line => strands.has(line))
+    expect (cell.color == red) == is_in_the_way and cell.is_one_of(doubles) == is_in_the_way
+  }
+}
+
+// Expects these strands to be green, and no others. A corner may have either strand's color.
+pub fn Picture.expect_kinks(self, strands: [Line]) {
+  for cell in @cells {
+    if @lines_of(cell).all(line => strands.has(line)) { expect cell.color == green }
+    if cell.color == green { expect @lines_of(cell).any(line => strands.has(line)) }
+  }
+}
