@@ -1,6 +1,6 @@
 // The state of the interface, and what the player can do to it. It knows nothing about keys.
 import ./game { Game }
-import ./grid { Axis, Grid, Line, Move, Spot, Way }
+import ./grid { Axis, Grid, Line, Move, Spot, Way, smallest_size }
 
 pub type Action =
   | select(Axis, Way)
@@ -34,6 +34,10 @@ pub type App {
   pub readonly mode: Mode = :playing,
   pub readonly notice: Notice? = none,
 }
+  // The answer is replayed only after the verdict.
+  claim if @mode is :watching(stage) {
+    @game.round.outcome is not :open and stage < @game.round.puzzle.stages.size
+  }
 
 pub fn App.new(take game: Game) -> App { App { cursor: game.round.cord().middle(), game } }
 
@@ -48,6 +52,34 @@ pub fn App.in_the_way(self) -> List<Line> {
 }
 
 pub fn App.act(edit self, action: Action) {
+  spec was = old @game.round
+
+  // **Undo is always available,** in every mode, and whatever the verdict.
+  claim if action is :undo and was.moves.size > 0 {
+    @game.round.stages == was.stages[..was.moves.size] and @notice is none and @mode is :playing
+  }
+
+  // A refused move changes nothing.
+  claim if @notice is some(:refused(move)) {
+    not @cord().allows(move) and @game.round == was and @cursor == old @cursor
+  }
+
+  // The verdict comes only from reaching the square, or from a call that was asked for first.
+  claim if was.outcome is :open {
+    match @game.round.outcome {
+      :open => true
+      :untied => @cord().size() == smallest_size
+      :called(_) | :miscalled => action is :confirm_call and old @mode is :confirming_call
+    }
+  }
+
+  // A tangle is left only once it's settled, and from then until it's left, the score stands.
+  claim if was.outcome is :open or action is not :next_tangle {
+    @game.round.puzzle == was.puzzle and @game.level == old @game.level
+  }
+
+  claim if was.outcome is not :open { @game.score() == (old @game).score() }
+
   @notice = none
   mode = replace(edit @mode, :playing)
   before: Grid = @cord()
@@ -79,6 +111,8 @@ fn App.is_under_way(self) -> Bool {
 }
 
 fn App.next_tangle(edit self) {
+  proved require @mode is :playing
+
   if @game.advance() { @cursor = @cord().middle() } else { @notice = :not_settled }
 }
 

@@ -3,7 +3,7 @@ import random
 import extra/tui { Frame }
 import ./alexander { fingerprint }
 import ./game { Game }
-import ./grid { Axis, Way, Line, Move, Spot }
+import ./grid { Axis, Grid, Line, Move, Spot, Way }
 import ./picture { Picture }
 import ./puzzle { Puzzle, with_answer_of }
 import ./round { Round }
@@ -267,6 +267,28 @@ test "the keys can solve a dealt loop" {
   }
 
   expect player.press("").contains("you untied it!")
+}
+
+test "undo takes back every move after any verdict, from any screen" {
+  (shape, call, verdict) = each(
+    (Shape.plain_loop, "", "you untied it! +120 points"),
+    (Shape.plain_loop, "ky", "Wrong, it's a plain loop. -70 points"),
+    (Shape.trefoil, "ky", "Right, it's a trefoil knot! +70 points"),
+  )
+  puzzle = scrambled(shape)
+  var player = Player.new(puzzle), cords = List<Grid>()
+  _ = player.press(call)
+  for move in reverse puzzle.moves_back {
+    cords.push(player.app.cord())
+    _ = player.press(player.keys_for(move))
+  }
+
+  keys = each("", "v", "?", "k") + each("u", "\x7f")
+  for cord in reverse cords {
+    expect player.press(keys).contains(verdict) and player.app.cord_on_show() == cord
+  }
+
+  expect player.press(keys).contains("no moves to undo")
 }
 
 test "the help fits the screen, and goes away" {
