@@ -36,3 +36,35 @@ test "it says so if there's no terminal" {
   Terminal.attached = false
   expect main() == 1 and Log.lines.any(line => line.contains("can't use the terminal"))
 }
+
+// Starts a game and quits it at once. Returns all that it wrote on the terminal.
+fn opening_screen(arguments: List<Text>) -> List<u8> {
+  Env.arguments = arguments
+  Stdout.out = []
+  Stdin.after(1s, "q")
+  expect main() == 0 and Stdout.out.contains("crossings")
+  Stdout.out
+}
+
+test "games without --seed differ" {
+  run_as_written()
+  expect Set.of(List.filled_by(5, _ => opening_screen([]))).size == 5
+}
+
+test "--seed deals the same tangle each time, and another seed deals another" {
+  run_as_written()
+  screen = opening_screen(["--seed", "42"])
+  expect opening_screen(["--seed", "42"]) == screen and opening_screen(["--seed", "43"]) != screen
+}
+
+test "--level sets the first tangle's size" {
+  run_as_written()
+  expect opening_screen([]).contains("7×7")
+  screen = opening_screen(["--level", "3"])
+  expect screen.contains("9×9") and screen.ends_with("Level 3, score 0.\n")
+}
+
+test "a level below 1 or above 100 is refused" {
+  Env.arguments = ["--level", each("0", "101")]
+  expect main() == 2 and Log.lines.any(line => line.contains("--level"))
+}
