@@ -63,9 +63,33 @@ pub fn Grid.order(self, axis: Axis) -> read Order {
   }
 }
 
+// Whether the cord turns where this column meets this row. It turns into each of its rows from the
+// column with the same index, and out of it into the next column.
+pub spec fn is_corner(cord: Grid, column: Int, row: Int) -> Bool {
+  any i in 0..cord.rows.places.size {
+    next = if i + 1 == cord.rows.places.size { 0 } else { i + 1 }
+    cord.rows.places[i] == row
+      and (cord.columns.places[i] == column or cord.columns.places[next] == column)
+  }
+}
+
+// Whether the line at `place` has a corner where it meets the line across it at `along`.
+pub spec fn turns_at(cord: Grid, axis: Axis, place: Int, along: Int) -> Bool {
+  if axis is :row { is_corner(cord, along, place) } else { is_corner(cord, place, along) }
+}
+
+// Whether the line at `place` has a corner at each end of `run`, and nowhere else.
+spec fn joins_corners(cord: Grid, axis: Axis, place: Int, run: Run) -> Bool {
+  run.low < run.high < cord.size() and every along in 0..cord.size() {
+    turns_at(cord, axis, place, along) == (along == run.low or along == run.high)
+  }
+}
+
 // The run of the cord's row or column at `index`.
 pub fn Grid.run_at(self, axis: Axis, index: Size) -> Run {
   require index < @size()
+
+  claim joins_corners(self, axis, @order(axis).places[index], result)
 
   last = @size() - 1
   (from, to) = match axis {
@@ -80,6 +104,9 @@ pub fn Grid.run(self, line: Line) -> Run {
   require line.place < @size()
 
   claim result.low < result.high < @size()
+
+  // **Each line has just two corners, and its run goes from one to the other.**
+  claim joins_corners(self, line.axis, line.place, result)
 
   @run_at(line.axis, @order(line.axis).index_of(line.place))
 }
