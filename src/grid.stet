@@ -150,11 +150,11 @@ fn interleave(a: Run, b: Run) -> Bool {
   a.low < b.low < a.high < b.high or b.low < a.low < b.high < a.high
 }
 
-spec fn are_nested(a: Run, b: Run) -> Bool {
+pub spec fn are_nested(a: Run, b: Run) -> Bool {
   (a.low <= b.low and b.high <= a.high) or (b.low <= a.low and a.high <= b.high)
 }
 
-spec fn are_clear(a: Run, b: Run) -> Bool { a.high <= b.low or b.high <= a.low }
+pub spec fn are_clear(a: Run, b: Run) -> Bool { a.high <= b.low or b.high <= a.low }
 
 // Picture a run as an arch that stands on its two ends, as tall as it's long. A row's arch hangs
 // below the grid and a column's rises above it, which keeps the vertical strand on top. In a swap,
