@@ -1,5 +1,8 @@
 // A tangle, together with the way back to the shape that it was made from.
 import ./grid { Axis, Grid, Line, Move, Way }
+import ./knots/knotted { moves_keep_balance }
+import ./knots/known { known_knots_balance }
+import ./knots/weights { can_balance }
 import ./shape { Shape }
 
 // `stages` begins with the shape and ends with the tangle, and `moves_back[i]` leads from stage
@@ -14,6 +17,9 @@ pub type Puzzle {
   claim every i in 0..@moves_back.size {
     @stages[i + 1].allows(@moves_back[i]) and @stages[i + 1].after(@moves_back[i]) == @stages[i]
   }
+
+  // A knot's tangle has the mark of a true knot, which no move can take away.
+  claim if @shape.is_knot() { can_balance(@stages[@moves_back.size]) }
 
 // One step of a scramble.
 pub type Twist = swap(Line) | roll(Axis, Way) | add_kink(line: Line, index: Size, side: Way)
@@ -38,6 +44,7 @@ pub fn twisted(cord: Grid, twist: Twist) -> (Grid, Move)? {
 }
 
 pub fn Puzzle.new(shape: Shape) -> Puzzle {
+  proof if shape.is_knot() { known_knots_balance(shape) }
   Puzzle { shape, stages: [shape.grid()], moves_back: [] }
 }
 
@@ -46,6 +53,7 @@ pub fn Puzzle.tangle(self) -> read Grid { @stages[@moves_back.size] }
 // Tangles the cord further. Returns false, and does nothing, if the twist isn't legal.
 pub fn Puzzle.twist(edit self, twist: Twist) -> Bool {
   (cord, back) = twisted(@tangle(), twist) else return false
+  proof moves_keep_balance(cord, back)
   @stages.push(cord)
   @moves_back.push(back)
   true

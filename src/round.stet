@@ -1,5 +1,7 @@
 // One puzzle as it's being played: the moves so far, and the verdict.
 import ./grid { Grid, Move, smallest_size }
+import ./knots/knotted { moves_keep_balance }
+import ./knots/weights { can_balance, square_never_balances }
 import ./puzzle { Puzzle }
 
 const points_per_line = 10
@@ -23,6 +25,13 @@ pub type Round {
     @stages[i].allows(@moves[i]) and @stages[i].after(@moves[i]) == @stages[i + 1]
   }
 
+  // **No allowed moves take a knot to the square,** so a cord that was untied is a plain loop.
+  claim if @puzzle.shape.is_knot() {
+    every cord in @stages { can_balance(cord) and cord.size() > smallest_size }
+  }
+
+  claim if @outcome is :untied { not @puzzle.shape.is_knot() }
+
   // A call is judged by what the tangle was made from.
   claim if @outcome is :called(_) { @puzzle.shape.is_knot() }
   claim if @outcome is :miscalled { not @puzzle.shape.is_knot() }
@@ -31,7 +40,10 @@ pub type Round {
   claim every method { @puzzle == old @puzzle }
   claim every method { old @outcome is :open or @outcome == old @outcome }
 
-pub fn Round.new(take puzzle: Puzzle) -> Round { Round { stages: [puzzle.tangle()], puzzle } }
+pub fn Round.new(take puzzle: Puzzle) -> Round {
+  proof square_never_balances(puzzle.tangle())
+  Round { stages: [puzzle.tangle()], puzzle }
+}
 
 pub fn Round.cord(self) -> read Grid { @stages[@moves.size] }
 
@@ -45,6 +57,11 @@ pub fn Round.play(edit self, move: Move) -> Bool {
 
   if not @cord().allows(move) { return false }
   cord = @cord().after(move)
+  proof {
+    moves_keep_balance(@cord(), move)
+    square_never_balances(cord)
+  }
+
   if @outcome is :open and cord.size() == smallest_size { @outcome = :untied }
   @stages.push(cord)
   @moves.push(move)

@@ -56,10 +56,9 @@ pub proof fn balanced_by(cord: Grid, weights: [Int]) {
 
 // The square has one cell inside, whose weight would have to be a multiple.
 pub proof fn square_never_balances(cord: Grid) {
-  require cord.size() == smallest_size
+  claim if cord.size() == smallest_size { not can_balance(cord) }
 
-  claim not can_balance(cord)
-
+  if cord.size() > smallest_size { return }
   last_strip_is_outside(cord, :column, 1)
   prove is_inside(cord, :column, 1, 1)
   prove every weights: Weights { not balances(cord, weights.values) } by {
