@@ -32,23 +32,44 @@ type Scale { first: Int, pitch: Int }
 fn Scale.cell(self, place: Int) -> Int { @first + place * @pitch }
 
 // Centers `count` lines in the room. If they don't fit, scrolls to keep the focus in sight.
-fn Scale.fitted(count: Int, pitch: Int, room: Int, margin: Int, focus: Int) -> Scale {
+fn Scale.fitted(count: Int, pitch: Int, room: Int, margin: Int, focus: Focus) -> Scale {
   spare = room - ((count - 1) * pitch + 1)
-  first = if spare >= 0 { spare / 2 } else { (room / 2 - focus * pitch).clamp(spare, 0) }
+  first = if spare >= 0 { spare / 2 } else { focus.scroll(pitch, room).clamp(spare, 0) }
   Scale { first: margin + first, pitch }
+}
+
+// The rows, or the columns, that the player needs to see.
+type Focus { selected: Int, in_the_way: List<Size> }
+
+fn Focus.new(cord: Grid, marks: Marks, axis: Axis) -> Focus {
+  Focus {
+    selected: (marks.cursor else cord.middle()).line(axis).place,
+    in_the_way: marks.in_the_way.filter(line => line.axis == axis).map(line => line.place),
+  }
+}
+
+// Where the first line has to go to center the selected one. Strands in the way come before that,
+// since the player can't scroll to them: the next key takes their highlight away.
+fn Focus.scroll(self, pitch: Int, room: Int) -> Int {
+  centered = room / 2 - @selected * pitch
+  (some(low), some(high)) = (@in_the_way.min(), @in_the_way.max()) else return centered
+  if (high - low) * pitch >= room { return room / 2 - (low + high) / 2 * pitch }
+  centered.clamp(-low * pitch, room - 1 - high * pitch)
 }
 
 type Layout { x: Scale, y: Scale }
 
 // A cell is about twice as tall as it's wide. Columns need a cell between them, to show crossings.
-fn layout(frame: Frame, size: Int, focus: Spot) -> Layout {
+fn layout(frame: Frame, cord: Grid, marks: Marks) -> Layout {
+  size = cord.size()
   width = frame.columns - 2 * side_margin
   height = frame.rows - top_margin
   widest = max((width - 1) / (size - 1), 2)
   row_pitch = max(min((height - 1) / (size - 1), widest / 2), 1)
+  column_pitch = min(widest, 2 * row_pitch + 2)
   Layout {
-    x: Scale.fitted(size, min(widest, 2 * row_pitch + 2), width, side_margin, focus.column),
-    y: Scale.fitted(size, row_pitch, height, top_margin, focus.row),
+    x: Scale.fitted(size, column_pitch, width, side_margin, Focus(cord, marks, :column)),
+    y: Scale.fitted(size, row_pitch, height, top_margin, Focus(cord, marks, :row)),
   }
 }
 
@@ -70,7 +91,7 @@ fn pen(cord: Grid, marks: Marks, axis: Axis, index: Size) -> Pen {
 
 pub fn draw(edit frame: Frame, cord: Grid, marks: Marks) {
   size = cord.size()
-  at = layout(frame, size, marks.cursor else cord.middle())
+  at = layout(frame, cord, marks)
   for row in 0..size {
     for column in 0..size {
       frame.put(at.x.cell(column), at.y.cell(row), "·", Style { dim: true })

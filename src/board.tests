@@ -1,4 +1,4 @@
-import ./samples { SmallSize, any_grid, row, trefoil }
+import ./samples { SmallSize, any_grid, column, row, trefoil }
 
 fn picture(cord: Grid, marks: Marks, size: (Int, Int)) -> List<Text> {
   var frame = Frame.new(size)
@@ -71,4 +71,34 @@ test "a grid that doesn't fit scrolls to the cursor" {
   cursor = Spot { column: each(0, 6, 11), row: each(0, 6, 11) }
   lines = picture(any_grid(12, 1), Marks { cursor }, (14, 6))
   expect lines[0].contains("▼") and lines.any(line => line.starts_with("▶"))
+}
+
+test "a grid that's too tall scrolls to the hooks of a refused swap" {
+  cord = any_grid(12, u64(each(1, 2, 3)))
+  for place in 0..11 {
+    strands = cord.in_the_way(:swap(column(place)))
+    [_, _, first, second] = strands else continue
+    for cursor_row in [0, 6, 11] {
+      marks = Marks { cursor: Spot { column: place, row: cursor_row }, in_the_way: strands }
+      whole = picture(cord, marks, (50, 13)).last_items(12)
+      part = picture(cord, marks, (50, 5)).last_items(4)
+      if (first.place - second.place).abs() < part.size {
+        expect part.has(whole[first.place]) and part.has(whole[second.place])
+      } else {
+        // Both hooks can't be shown, but the two runs can, where they overlap.
+        expect part.has(whole[(first.place + second.place) / 2])
+      }
+    }
+  }
+}
+
+test "a grid that's too wide scrolls to the runs of a refused swap" {
+  cord = any_grid(12, u64(each(1, 2, 3)))
+  cursor_column = each(0, 6, 11)
+  for place in 0..11 {
+    strands = cord.in_the_way(:swap(row(place)))
+    marks = Marks { cursor: Spot { column: cursor_column, row: place }, in_the_way: strands }
+    red_rows = picture(cord, marks, (11, 13)).count(line => line.contains("═"))
+    expect red_rows == if strands.is_empty() { 0 } else { 2 }
+  }
 }

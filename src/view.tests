@@ -329,7 +329,7 @@ test "whatever is pressed, the verdict fits the cord, and undo reaches the start
 
 test "a screen of any size can be drawn" (columns: u8, rows: u8) {
   var player = Player.new(scrambled(:trefoil), (Int(columns), Int(rows)))
-  _ = player.press("w")
+  for keys in ["w", "a", " "] { _ = player.press(keys) }
 }
 
 // Two players at the same tangle, who are to be given different answers.
