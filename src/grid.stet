@@ -236,6 +236,12 @@ pub fn Grid.in_the_way(self, move: Move) -> List<Line> {
       and hooks(@run(line.next()), @run(line), line.axis, result[3])
   }
 
+  claim if move is :remove_kink(line) and line.place < @size() and not @allows(move) {
+    result.size == @run(line).length() and result[0] == line and every i in 1..result.size {
+      result[i].axis != line.axis and result[i].place == @run(line).low + i
+    }
+  }
+
   match move {
     _ if @allows(move) => []
     :swap(line) if line.place + 1 < @size() => {

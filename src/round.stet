@@ -32,6 +32,10 @@ pub type Round {
 
   claim if @outcome is :untied { not @puzzle.shape.is_knot() }
 
+  // No move makes the grid bigger.
+  claim every cord in @stages { cord.size() <= @stages[0].size() }
+  claim if @outcome is :called(size_left) { size_left <= @stages[0].size() }
+
   // A call is judged by what the tangle was made from.
   claim if @outcome is :called(_) { @puzzle.shape.is_knot() }
   claim if @outcome is :miscalled { not @puzzle.shape.is_knot() }
@@ -97,6 +101,10 @@ pub fn Round.is_won(self) -> Bool { @outcome is :untied | :called(_) }
 pub fn Round.stake(self) -> Int { points_per_line * @puzzle.tangle().size() }
 
 pub fn Round.points(self) -> Int {
+  // A win always earns points and a wrong call always costs some. Until then, the score is still.
+  claim (result > 0) == (@outcome is :untied | :called(_))
+  claim (result < 0) == (@outcome is :miscalled)
+
   size = @puzzle.tangle().size()
   match @outcome {
     :open => 0
