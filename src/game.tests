@@ -1,3 +1,4 @@
+import ./grid { Grid }
 import ./samples { scrambled }
 
 test "a tangle can't be skipped" {
@@ -21,4 +22,17 @@ test "a wrong call costs points, and the next tangle is the same size" {
   game.round = Round.new(scrambled(:plain_loop))
   game.round.call_knot()
   expect game.advance() and game.score() == -70 and game.round.cord().size() == 7
+}
+
+test "a tangle whose answer has been given away isn't dealt again" {
+  var game = Game.new(1, 1), seen = List<Grid>()
+  for _ in 0..4 {
+    expect not seen.has(game.round.cord())
+    seen.push(game.round.cord())
+
+    // A wrong call keeps the size as it is.
+    game.round = Round.new(scrambled(:plain_loop))
+    game.round.call_knot()
+    expect game.advance()
+  }
 }

@@ -19,6 +19,14 @@ test "q quits, and the terminal is put back" {
   expect Stdout.out.contains("Knot or Plain Loop") and Stdout.out.ends_with("Level 1, score 0.\n")
 }
 
+test "the score is printed on the way out" {
+  run_as_written()
+  Env.arguments = ["--seed", "1"]
+  Stdin.after(1s, "kyq")
+  points = if Game.new(1, 1).round.puzzle.shape.is_knot() { 70 } else { -70 }
+  expect main() == 0 and Stdout.out.ends_with("Level 1, score {points}.\n")
+}
+
 test "Ctrl-C isn't a success" {
   run_as_written()
   Stdin.after(1s, "\x03")

@@ -1,6 +1,6 @@
-// Reads the cord back off the screen as a player would, with no help from the grid or the board.
+// Reads the cord back off the screen as a player would, with no help from the board's code.
 import extra/tui { Color, Frame }
-import ./grid { Axis, Line }
+import ./grid { Axis, Grid, Line }
 
 pub const red = Color.numbered(196)
 pub const green = Color.numbered(40)
@@ -61,6 +61,15 @@ pub fn Picture.ends(self, line: Line) -> (Line, Line) {
   [first, last] =
     turns.map(cell => @line_at(cell, line.axis.across)) else panic("a line has two corners")
   (first, last)
+}
+
+pub fn Picture.expect_cord(self, cord: Grid) {
+  expect @rows.size == cord.size() and @columns.size == cord.size()
+  for place in 0..cord.size() {
+    line = Line { axis: :row, place }
+    (first, last) = @ends(line)
+    expect first.place == cord.run(line).low and last.place == cord.run(line).high
+  }
 }
 
 // Expects these strands to be red and double from end to end, and the rest to be neither.

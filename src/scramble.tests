@@ -29,3 +29,10 @@ test "loops and knots come about equally often, and look alike" {
 }
 
 test "a seed always deals the same puzzle" { expect dealt(9, 5) == dealt(9, 5) }
+
+test "even the first tangles are larger than their knots" {
+  size = each(7, 8, 9)
+  for seed in 0..12 {
+    expect dealt(size, u64(seed)).shape.grid().size() <= size - 2
+  }
+}

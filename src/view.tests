@@ -4,7 +4,7 @@ import extra/tui { Frame }
 import ./alexander { fingerprint }
 import ./game { Game }
 import ./grid { Axis, Grid, Line, Move, Spot, Way }
-import ./picture { Picture }
+import ./picture { Picture, red }
 import ./puzzle { Puzzle, with_answer_of }
 import ./round { Round }
 import ./samples { column, row, scrambled }
@@ -88,6 +88,27 @@ test "space finds a kink that isn't selected" {
   expect player.press(up + right + " ").contains("2×2")
 }
 
+// How many arrows it takes to reach the start of a kink, without wrapping around.
+fn steps_to(cord: Grid, cursor: Spot, kink: Line) -> Int {
+  start = cursor.on(kink).on(Line { axis: kink.axis.across, place: cord.run(kink).low })
+  (start.row - cursor.row).abs() + (start.column - cursor.column).abs()
+}
+
+test "from anywhere, space takes a selected kink, or else the nearest" {
+  var puzzle = Puzzle.new(:trefoil)
+  expect puzzle.twist(:add_kink(row(0), 3, :on)) and puzzle.twist(:add_kink(column(6), 1, :back))
+  cord = puzzle.tangle()
+  cursor = Spot { column: each(0..7), row: each(0..7) }
+  var player = Player.new(puzzle)
+  _ = player.press(player.keys_to(row(cursor.row)) + player.keys_to(column(cursor.column)) + " ")
+  [:remove_kink(taken)] = player.app.game.round.moves else panic("no kink was removed")
+
+  selected = cord.kinks().filter(kink => cursor.line(kink.axis) == kink)
+  choices = if selected.is_empty() { cord.kinks() } else { selected }
+  expect cord.kinks().size > 1 and choices.has(taken)
+  expect choices.all(kink => steps_to(cord, cursor, taken) <= steps_to(cord, cursor, kink))
+}
+
 test "a refused swap changes nothing, and shows the strands in the way until the next key" {
   var player = Player.new(Puzzle.new(:trefoil), (80, 10))
   start = player.press("")
@@ -109,6 +130,12 @@ test "a refused swap of columns shows both of them, and both hooks" {
       "·   ╰───────────╯",
     )
   )
+}
+
+test "the reason for a refusal is red too" {
+  var player = Player.new(Puzzle.new(:trefoil))
+  runs = player.press_key(:char('w')).runs().join([])
+  expect runs.any(run => run.text.contains("Blocked") and run.style.color == red)
 }
 
 // The strands that leave an end of this line's run between the ends of the other's.
@@ -198,6 +225,7 @@ test "the square wins, and Enter deals a bigger tangle" {
   expect player.press("\r").contains("Untie this one first")
   expect player.press(" ").contains("you untied it! +40 points")
   expect player.press("\r").contains(each("8×8", "Level 2   Score 40"))
+  expect player.app.cursor == Spot { column: 4, row: 4 }
 }
 
 test "a call counts only when y follows k" {
@@ -206,6 +234,16 @@ test "a call counts only when y follows k" {
   _ = player.press(each("n", "u", up, "\r") + "y")
   expect player.app.game.round.outcome == :open
   expect player.press("ky").contains("Right, it's a trefoil knot! +70 points")
+}
+
+test "the question says what's at stake, and a right call names the knot" {
+  shape = each(Shape.all.filter(any_shape => any_shape.is_knot()))
+  var player = Player.new(Puzzle.new(shape))
+  stake = 10 * shape.grid().size()
+  expect player.press("k").contains("a wrong call costs {stake}.")
+  verdict = player.press("y")
+  expect verdict.contains("Right, it's a {shape.title}! +{stake} points")
+  expect player.press("k") == verdict
 }
 
 test "a wrong call stands, and undo still works" {
@@ -222,11 +260,13 @@ test "the answer can be watched only after the verdict, and ends at the shape" {
   expect player.press("v").contains("Untie this one first")
   before = player.press("Wky")
   expect player.press("v").contains("Retracing the scramble")
-  for _ in player.app.game.round.puzzle.moves_back.reversed() {
+  for stage in scrambled(shape).stages[1..].reversed() {
+    Picture(player.look()).expect_cord(stage)
     player.session.advance(answer_pace)
     _ = player.press("")
   }
 
+  Picture(player.look()).expect_cord(shape.grid())
   expect player.press("").contains(each("It's a {shape.title}.", header))
   expect player.press("n") == before
 }
@@ -308,6 +348,11 @@ test "it takes two presses of q to quit in the middle of a tangle" {
   expect player.session.has_quit()
 }
 
+test "it takes two presses of q to give up points, even before the first move" {
+  var player = Player.new(scrambled(:trefoil))
+  expect player.press("ky\rq").contains("Press q again") and not player.session.has_quit()
+}
+
 test "whatever is pressed, the verdict fits the cord, and undo reaches the start" (
   is_knot: Bool,
   choices: List<u8>,
@@ -317,6 +362,7 @@ test "whatever is pressed, the verdict fits the cord, and undo reaches the start
     _ = player.press_key(bindings[choice % bindings.size].0)
     if player.session.has_quit() { return }
 
+    if player.app.mode is :playing { Picture(player.look()).expect_cord(player.app.cord()) }
     cord = player.app.cord()
     expect player.app.cursor.row < cord.size() and player.app.cursor.column < cord.size()
     expect fingerprint(cord) == fingerprint(player.app.game.round.puzzle.shape.grid())
