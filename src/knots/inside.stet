@@ -3,7 +3,7 @@
 // A *strip* is the room between two neighboring lines. Strip 0 comes before the first line, and
 // strip `size` after the last. A cell is where a strip between rows meets one between columns.
 import ../grid { Axis, Grid, Line, Run }
-import ./runs { ends_at, is_rolled, is_swapped, is_unkinked, opened_up, run_of, runs_meet }
+import ./runs { is_rolled, is_swapped, is_unkinked, opened_up, run_of, runs_meet }
 
 // Whether the run goes across this strip.
 pub spec fn spans(run: Run, strip: Int) -> Bool { run.low < strip <= run.high }
@@ -28,21 +28,13 @@ proof fn step_along(cord: Grid, axis: Axis, strip: Int, along: Int) {
   }
 }
 
-proof fn ends_are_outside(cord: Grid, axis: Axis, strip: Int) {
-  claim not is_inside(cord, axis, strip, 0) and not is_inside(cord, axis, strip, cord.size())
-
-  if strip > 0 { ends_are_outside(cord, axis, strip - 1) }
-}
-
 // Counting from the top gives the same answer as counting from the left.
 pub proof fn axes_agree(cord: Grid, axis: Axis, strip: Int, along: Int) {
   require 0 <= strip <= cord.size(), 0 <= along <= cord.size()
 
   claim is_inside(cord, axis, strip, along) == is_inside(cord, axis.across, along, strip)
 
-  if along == 0 {
-    ends_are_outside(cord, axis, strip)
-  } else {
+  if along > 0 {
     axes_agree(cord, axis, strip, along - 1)
     step_along(cord, axis, strip, along - 1)
   }
@@ -54,7 +46,6 @@ pub proof fn last_strip_is_outside(cord: Grid, axis: Axis, along: Int) {
   claim not is_inside(cord, axis, cord.size(), along)
 
   axes_agree(cord, axis, cord.size(), along)
-  ends_are_outside(cord, axis.across, along)
 }
 
 // A swap changes only the strip between the two lines.

@@ -4,9 +4,7 @@
 import ../grid { Grid, Line }
 import ./inside { axes_agree, inside_after_removal, is_inside, last_strip_is_outside }
 import ./runs { closed_up, is_unkinked, opened_up, run_of }
-import ./weights {
-  balanced_by, balances, can_balance, is_level, is_multiple, is_trivial, load, share,
-}
+import ./weights { balances, can_balance, is_level, is_multiple, is_trivial, load, share }
 
 // The strip that the kink spans, which goes when the kink does.
 spec fn kink_strip(big: Grid, line: Line) -> Int {
@@ -26,11 +24,8 @@ proof fn load_across_kink(big: Grid, small: Grid, line: Line, weights: [Int], co
     == if count > x { share(big, weights, x, y + 1) - share(big, weights, x, y) } else { 0 }
   claim is_inside(big, :column, x, y) != is_inside(big, :column, x, y + 1)
 
-  axes_agree(big, :row, y, x)
-  axes_agree(big, :row, y + 1, x)
   if count > 0 {
     load_across_kink(big, small, line, weights, count - 1)
-    axes_agree(big, :row, y, count - 1)
     axes_agree(big, :row, y + 1, count - 1)
   }
 }
@@ -52,7 +47,6 @@ proof fn load_without_row(big: Grid, small: Grid, line: Line, weights: [Int], y:
     load_without_row(big, small, line, weights, y, x)
     inside_after_removal(big, small, line, y, x)
     axes_agree(small, :row, y, x)
-    axes_agree(big, :row, from, opened_up(x, gone - 1))
   }
 }
 
@@ -80,15 +74,6 @@ proof fn row_kink_has_no_weight(big: Grid, small: Grid, line: Line, weights: [In
         prove is_multiple(load(small, rest, closed_up(y, line.place), size))
       }
     }
-
-    prove is_level(big, weights) == is_level(small, rest)
-    if is_trivial(rest) {
-      prove every x in 1..size { is_multiple(weights[x]) } by {
-        if x != gone { prove weights[x] == rest[closed_up(x, gone)] }
-      }
-    }
-
-    prove is_trivial(weights) == is_trivial(rest)
   }
 }
 
@@ -119,7 +104,6 @@ proof fn load_without_column(
   if count > 0 {
     load_without_column(big, small, line, weights, y, count - 1)
     inside_after_removal(big, small, line, count - 1, y)
-    unfold load(big, weights, from, opened_up(count, line.place)) 2
   }
 }
 
@@ -193,17 +177,11 @@ proof fn merging_loses_nothing(big: Grid, small: Grid, line: Line, weights: [Int
 
   (size, y) = (big.size(), kink_strip(big, line))
   (inner, outer) = sides(big, line)
-  rest = merged(weights, line.place)
-  prove every x in 1..size { x == inner or x == outer or is_multiple(weights[x]) } by {
-    if x != inner and x != outer { prove weights[x] == rest[closed_up(x, line.place)] }
-  }
 
   last_strip_is_outside(big, :column, y)
-  prove is_inside(big, :column, inner, y) and not is_inside(big, :column, outer, y)
   load_of_one_cell(big, weights, [], inner, y, size + 1)
   no_weights_no_load(big, y, size + 1)
   prove is_multiple(weights[inner])
-  prove rest[line.place] == weights[inner] + weights[outer]
 }
 
 // Shares one strip's weight between the two sides of a new kink, and gives `amount` to `inner`.
@@ -233,11 +211,10 @@ proof fn column_kink_can_be_added(big: Grid, small: Grid, line: Line, weights: [
   }
 
   load_of_one_cell(big, fitted, draft, inner, y, size + 1)
-  prove is_multiple(load(big, fitted, y, size + 1))
+
+  // Removing the kink gives back the old weights, so the other strips are level too.
   prove merged(fitted, line.place) == weights
   column_kink_adds_one_load(big, small, line, fitted)
-  if is_trivial(fitted) { prove is_trivial(merged(fitted, line.place)) }
-  balanced_by(big, fitted)
 }
 
 // Either kind
@@ -249,12 +226,10 @@ pub proof fn removal_keeps_balance(big: Grid, small: Grid, line: Line, weights: 
 
   if line.axis is :row {
     row_kink_has_no_weight(big, small, line, weights)
-    balanced_by(small, weights.without(kink_strip(big, line)))
   } else {
     rest = merged(weights, line.place)
     column_kink_adds_one_load(big, small, line, weights)
     if is_trivial(rest) { merging_loses_nothing(big, small, line, weights) }
-    balanced_by(small, rest)
   }
 }
 
@@ -266,9 +241,7 @@ pub proof fn adding_keeps_balance(big: Grid, small: Grid, line: Line, weights: [
   if line.axis is :row {
     gone = kink_strip(big, line)
     padded = weights[..gone] + [0] + weights[gone..]
-    prove padded.without(gone) == weights
     row_kink_has_no_weight(big, small, line, padded)
-    balanced_by(big, padded)
   } else {
     column_kink_can_be_added(big, small, line, weights)
   }

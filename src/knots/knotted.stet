@@ -21,6 +21,8 @@ pub proof fn moves_keep_balance(cord: Grid, move: Move) {
     if balances(cord, weights.values) { can_balance(after) }
   } by {
     if move is :swap(line) { swap_keeps_balance(cord, after, line, weights.values) }
+
+    // A roll carries the lines before a cut around to the end.
     if move is :roll(axis, way) {
       roll_keeps_balance(cord, after, axis, cut_of(cord, way), weights.values)
     }

@@ -3,9 +3,10 @@ import ../grid { Grid }
 import ../shape { Shape }
 import ./inside { is_inside, spans }
 import ./runs { run_of }
-import ./weights { balanced_by, can_balance, is_multiple, load, modulus }
+import ./weights { can_balance, is_multiple, load, modulus }
 
-// Each was found by trying all the weights below its prime. A new knot needs a row here too.
+// A prime, and weights that balance modulo it. They were found by search, and the prover checks
+// them. A new knot needs a row here, and its prime has to divide `modulus`.
 table coloring(shape: Shape) -> (Int, [Int]) {
   :plain_loop   => (3, [])
   :trefoil      => (3, [0, 1, 2, 2, 2, 0])
@@ -67,11 +68,9 @@ pub proof fn known_knots_balance(shape: Shape) {
 
   (cord, weights) = (shape.grid(), weights_for(shape))
   prove cord.columns.places == shape.columns and cord.rows.places == shape.rows
-  prove weights.size == cord.size() + 1 and not is_multiple(weights[1]) by { cases shape }
+  prove weights.size == cord.size() + 1 and not is_multiple(weights[1])
   prove every y in 0..=cord.size() { is_multiple(load(cord, weights, y, cord.size() + 1)) } by {
     scan_gives_load(shape, cord, y, cord.size())
     strip_is_level(shape, y)
   }
-
-  balanced_by(cord, weights)
 }

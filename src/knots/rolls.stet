@@ -2,7 +2,7 @@
 import ../grid { Axis, Grid }
 import ./inside { axes_agree, inside_after_roll, is_inside, last_strip_is_outside, unrolled }
 import ./runs { is_rolled }
-import ./weights { balanced_by, balances, can_balance, is_multiple, is_trivial, load }
+import ./weights { balances, can_balance, is_multiple, is_trivial, load }
 
 // A roll of the rows turns some strips between columns inside out, so their weights change sign.
 spec fn flipped(cord: Grid, weights: [Int], cut: Int) -> [Int] {
@@ -30,8 +30,6 @@ proof fn load_after_row_roll(
     load_after_row_roll(before, after, cut, weights, y, x)
     inside_after_roll(before, after, :row, cut, y, x)
     axes_agree(after, :row, y, x)
-    axes_agree(before, :row, from, x)
-    axes_agree(before, :row, cut, x)
   }
 }
 
@@ -112,7 +110,6 @@ proof fn carrying_loses_nothing(weights: [Int], cut: Int) {
 
   total_of_multiples(weights, cut, size)
   prove moved[size - cut] == -total(weights, size)
-  prove is_multiple(weights[cut])
 }
 
 pub proof fn roll_keeps_balance(before: Grid, after: Grid, axis: Axis, cut: Int, weights: [Int]) {
@@ -126,18 +123,13 @@ pub proof fn roll_keeps_balance(before: Grid, after: Grid, axis: Axis, cut: Int,
     prove every y in 0..=size { is_multiple(load(after, moved, y, size + 1)) } by {
       load_after_row_roll(before, after, cut, weights, y, size + 1)
     }
-
-    prove every x in 1..size { is_multiple(moved[x]) == is_multiple(weights[x]) }
-    balanced_by(after, moved)
   } else {
     moved = carried(weights, cut)
     prove every y in 0..=size { is_multiple(load(after, moved, y, size + 1)) } by {
       load_after_column_roll(before, after, cut, weights, y, size + 1)
       last_strip_is_outside(before, :column, y)
-      prove load(before, weights, y, size + 1) == load(before, weights, y, size)
     }
 
     if is_trivial(moved) { carrying_loses_nothing(weights, cut) }
-    balanced_by(after, moved)
   }
 }

@@ -1,6 +1,6 @@
 // What each move does to the picture. The runs along one axis give all of the cord's corners, so
 // saying where they go says everything.
-import ../grid { Axis, Grid, Line, Run, Way, turns_at }
+import ../grid { Axis, Grid, Line, Run, Way }
 
 pub spec fn run_of(cord: Grid, axis: Axis, place: Int) -> Run {
   opaque
@@ -19,10 +19,6 @@ pub proof fn runs_meet(cord: Grid, axis: Axis, place: Int, along: Int) {
 
   claim ends_at(run_of(cord, axis, place), along)
     == ends_at(run_of(cord, axis.across, along), place)
-
-  prove ends_at(run_of(cord, axis, place), along) == turns_at(cord, axis, place, along)
-  prove ends_at(run_of(cord, axis.across, along), place)
-    == turns_at(cord, axis.across, along, place)
 }
 
 // Whether `after` has the runs of `before`, with those of `line` and the next line exchanged.

@@ -1,10 +1,8 @@
 // An allowed swap keeps a cord's weights in balance.
-import ../grid { Grid, Line, Run, are_clear, are_nested }
-import ./inside { axes_agree, inside_after_swap, is_inside, spans }
+import ../grid { Grid, Line, are_clear, are_nested }
+import ./inside { axes_agree, inside_after_swap, is_inside }
 import ./runs { is_swapped, run_of }
-import ./weights {
-  balanced_by, balances, can_balance, is_level, is_multiple, is_trivial, load, share,
-}
+import ./weights { balances, can_balance, is_multiple, is_trivial, load, share }
 
 // After a swap, the strip between the two lines is the sum of two of the three old strips around
 // them, less the third. This says which is taken away, counting from 0. Runs that hook each other
@@ -47,8 +45,6 @@ proof fn new_strip_is_a_sum(before: Grid, after: Grid, line: Line, along: Int) {
     == signed(shade(before, line, 0, along), 0, odd)
       + signed(shade(before, line, 1, along), 1, odd)
       + signed(shade(before, line, 2, along), 2, odd)
-
-  inside_after_swap(before, after, line, line.place + 1, along)
 }
 
 proof fn load_after_row_swap(
@@ -76,10 +72,7 @@ proof fn load_after_row_swap(
     x = count - 1
     load_after_row_swap(before, after, line, weights, y, x)
     axes_agree(after, :row, y, x)
-    axes_agree(before, :row, y, x)
     if y == line.place + 1 {
-      axes_agree(before, :row, y - 1, x)
-      axes_agree(before, :row, y + 1, x)
       new_strip_is_a_sum(before, after, line, x)
     } else {
       inside_after_swap(before, after, line, y, x)
@@ -117,9 +110,6 @@ proof fn load_after_column_swap(
   left = line.place
   if count == left + 3 {
     load_after_column_swap(before, after, line, weights, y, left)
-    inside_after_swap(before, after, line, left, y)
-    inside_after_swap(before, after, line, left + 2, y)
-    new_strip_is_a_sum(before, after, line, y)
     prove share(after, moved, left, y)
         + share(after, moved, left + 1, y)
         + share(after, moved, left + 2, y)
@@ -144,15 +134,12 @@ pub proof fn swap_keeps_balance(before: Grid, after: Grid, line: Line, weights: 
     prove every y in 0..=size { is_multiple(load(after, weights, y, size + 1)) } by {
       load_after_row_swap(before, after, line, weights, y, size + 1)
     }
-
-    balanced_by(after, weights)
   } else {
     moved = reweighed(weights, line.place, odd_strip(before, line))
     prove every y in 0..=size { is_multiple(load(after, moved, y, size + 1)) } by {
       load_after_column_swap(before, after, line, weights, y, size + 1)
     }
 
-    prove not is_trivial(moved) by { cases is_multiple(weights[line.place + 1]) }
-    balanced_by(after, moved)
+    prove not is_trivial(moved)
   }
 }

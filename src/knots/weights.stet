@@ -4,7 +4,7 @@
 // a multiple of `modulus`, though some weight isn't such a multiple itself. This is Fox's coloring
 // of a knot in another form, where a weight is the difference between two columns' colors.
 import ../grid { Grid, smallest_size }
-import ./inside { axes_agree, is_inside, last_strip_is_outside }
+import ./inside { is_inside }
 
 // Each known knot can be colored modulo one of these primes.
 pub const modulus = 3 * 5 * 7 * 11 * 13
@@ -45,25 +45,7 @@ pub spec fn can_balance(cord: Grid) -> Bool {
   any weights: Weights { balances(cord, weights.values) }
 }
 
-pub proof fn balanced_by(cord: Grid, weights: [Int]) {
-  require balances(cord, weights)
-
-  claim can_balance(cord)
-
-  spec found = Weights { values: weights }
-  prove balances(cord, found.values)
-}
-
 // The square has one cell inside, whose weight would have to be a multiple.
 pub proof fn square_never_balances(cord: Grid) {
   claim if cord.size() == smallest_size { not can_balance(cord) }
-
-  if cord.size() > smallest_size { return }
-  last_strip_is_outside(cord, :column, 1)
-  prove is_inside(cord, :column, 1, 1)
-  prove every weights: Weights { not balances(cord, weights.values) } by {
-    prove load(cord, weights.values, 1, 3) == share(cord, weights.values, 1, 1) by {
-      unfold load(cord, weights.values, 1, 3) 4
-    }
-  }
 }
