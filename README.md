@@ -31,16 +31,28 @@ A refused move shows the strands in the way as red double lines.
 A win earns 10 points for each row that the tangle began with, and 10 more for each row that you removed. A wrong call costs 10 for each row that it began with, and the next tangle is the same size.
 
 ## What's proved
-- The cord is one closed loop, with exactly one run in each row and column.
+These hold for grids of every size.
+
+- The cord is one closed loop. Each row and column has just two corners, and its run goes from one to the other.
 - Neighbors may swap exactly when their runs are nested or clear. On any grid larger than the square, two such runs, pictured as arches, pass without touching, except where the cord already joins them.
-- Only a run one step long can be removed as a kink. A swap, a roll or a removal changes nothing but the lines that it's meant to.
-- Every tangle can be taken back to the shape that it was made from, by allowed moves. For a plain loop that's the square, so it can be solved from the start, and undo can always get you back there.
-- A refused move changes nothing. For a swap, the strands that are named as in the way are the two runs and the two that hook them.
-- Reaching the square wins. Calling a knot wins exactly when the tangle was made from one of the known knots. The first verdict stands, and going on to the next tangle neither adds points nor loses any.
+- Only a run one step long can be removed as a kink. A swap exchanges two runs, a roll carries one around, and a removal joins the two lines at the kink's ends. Every other run stays between the same strands.
+- **A "plain loop" can be undone.** Allowed moves lead from its tangle to the square, and undo can always get you back to that tangle.
+- **A "knot" can't be undone.** No allowed moves take it to the square, however many you make. Each known knot has a Fox coloring, no move gains or loses one, and the square has none. The proof starts in src/knots/knotted.stet.
+- Undo takes back the last move whenever there is one, on every screen and after any verdict.
+- A refused move changes nothing. For a swap, the strands that are named as in the way are the two runs and the two that hook them. For a run that's too long to be a kink, they're it and the lines between its ends.
+- A tangle is settled only by reaching the square, which wins, or by a confirmed call, which wins exactly when it's a knot. The first verdict stands, and the answer can't be replayed before it.
+- A win earns points, and a wrong call costs some. Nothing that you do after the verdict changes them, and going on to the next tangle keeps the score.
+
+The proofs stop at the game's state, and don't reach the keys or the screen. They also don't rule out a crash, or show that dealing a tangle ends.
 
 ## What's only tested
-- That the seven known knots are truly knotted, and that moves, including rolls and removals, keep the kind of knot. The tests compare Alexander polynomials, which they work out without the game's moves.
-- Finding where a line's run begins and ends, which the proofs above take as given.
-- The picture, the highlights, the keys, the points, and that loops and knots look alike.
+- That each knot is the one that it's named for, and that moves keep one kind of knot from turning into another. The tests compare Alexander polynomials, which they work out without the game's moves, for moves on grids of up to 12 by 12 and deals of up to 16 by 16.
+- That the screen keeps the answer secret until the verdict. Two players get the same tangle with different answers, and every cell of their screens has to match.
+- The picture, with the vertical strand on top, and the highlights and their colors, which the tests read back off the screen.
+- That each key does its job, and that the keys can make the moves that solve a loop.
+- The exact points, each tangle's size, the options, that games without `--seed` differ, and that loops and knots look alike.
+
+## What's checked as it runs
+Indexes and arithmetic that the compiler couldn't prove safe, that each known knot's table is a valid grid, and that the dealer chose only legal twists.
 
 You shouldn't need undo to solve a loop: by Dynnikov's theorem (2006), these moves shrink any plain loop from any position. That isn't checked here.
