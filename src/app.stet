@@ -126,6 +126,8 @@ fn App.watch_answer(edit self) {
 
 // Shows the answer's next move. The player's own cord is left as it is.
 pub fn App.step_answer(edit self) {
+  claim @game.round == old @game.round and @game.score() == (old @game).score()
+
   if @mode is :watching(stage) and stage > 0 { @mode = :watching(stage - 1) }
 }
 
