@@ -36,3 +36,12 @@ test "even the first tangles are larger than their knots" {
     expect dealt(size, u64(seed)).shape.grid().size() <= size - 2
   }
 }
+
+test "no count of crossings favors one answer, even on the first tangle" {
+  puzzles = List.filled_by(300, seed => dealt(7, u64(seed)))
+  for _, alike in puzzles.group_by(puzzle => puzzle.tangle().crossing_count()) {
+    // Tosses of a fair coin stay within three standard deviations.
+    lead = 2 * alike.count(puzzle => puzzle.shape.is_knot()) - alike.size
+    expect lead * lead <= 9 * alike.size
+  }
+}
