@@ -14,11 +14,18 @@ const stirs = 3
 // A tangle is at least this many lines larger than its shape, which would otherwise show.
 const disguise = 2
 
+// In a small grid, stirring often gets stuck short of its goal, and at different counts of
+// crossings for loops and for knots. Beyond this size, they miss it in the same way.
+const largest_cramped_size = 12
+
 // The smallest tangle that could be either a loop or a knot.
 pub type TangleSize = Size where it >= 7
 
 // Half of the puzzles are plain loops.
 pub fn deal(size: TangleSize, edit rng: Rng) -> Puzzle {
+  // A small tangle's count of crossings depends on its size alone, and so not on its answer.
+  claim if size <= largest_cramped_size { result.tangle().crossing_count() == crossings_for(size) }
+
   knots = Shape.all.filter(shape => shape.is_knot() and shape.grid().size() + disguise <= size)
   knot = rng.choice(knots) else panic("a trefoil always fits")
   scramble(if rng.chance(0.5) { knot } else { :plain_loop }, size, edit rng)
@@ -58,11 +65,13 @@ fn improve(edit puzzle: Puzzle, goal: Goal, edit rng: Rng) {
   }
 }
 
-// A good tangle keeps its kinks hidden. It also has a set number of crossings for its size, so that
-// counting them doesn't give the verdict away.
+// Loops and knots aim for the same number, so that counting doesn't give the verdict away.
+fn crossings_for(size: Size) -> Int { size * size / 6 }
+
+// A good tangle keeps its kinks hidden, and has the right number of crossings for its size.
 fn dullness(cord: Grid) -> Int {
   size = cord.size()
-  var total = (cord.crossing_count() - size * size / 6).abs()
+  var total = (cord.crossing_count() - crossings_for(size)).abs()
   for axis in Axis.all {
     for index in 0..size { total += giveaway(cord, axis, cord.run_at(axis, index)) }
   }
