@@ -53,6 +53,6 @@ The proofs stop at the game's state, and don't reach the keys or the screen. The
 - The exact points, each tangle's size, the options, that games without `--seed` differ, and that loops and knots look alike.
 
 ## What's checked as it runs
-Indexes and arithmetic that the compiler couldn't prove safe, that each known knot's table is a valid grid, and that the dealer chose only legal twists.
+Indexes and arithmetic that the compiler couldn't prove safe, that each known knot's table is a valid grid, and that the dealer chose only legal twists. Up to 12 by 12, the dealer also counts each tangle's crossings, and scrambles again until they're the set number for its size.
 
 You shouldn't need undo to solve a loop: by Dynnikov's theorem (2006), these moves shrink any plain loop from any position. That isn't checked here.

@@ -28,7 +28,15 @@ pub fn deal(size: TangleSize, edit rng: Rng) -> Puzzle {
 
   knots = Shape.all.filter(shape => shape.is_knot() and shape.grid().size() + disguise <= size)
   knot = rng.choice(knots) else panic("a trefoil always fits")
-  scramble(if rng.chance(0.5) { knot } else { :plain_loop }, size, edit rng)
+  shape = if rng.chance(0.5) { knot } else { :plain_loop }
+
+  // Most scrambles will do. Each try keeps the shape, or the easier ones would come more often.
+  loop {
+    puzzle = scramble(shape, size, edit rng)
+    if size > largest_cramped_size or puzzle.tangle().crossing_count() == crossings_for(size) {
+      return puzzle
+    }
+  }
 }
 
 pub fn scramble(shape: Shape, size: TangleSize, edit rng: Rng) -> Puzzle {
