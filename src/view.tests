@@ -2,6 +2,7 @@
 import random
 import extra/tui { Frame }
 import ./alexander { fingerprint }
+import ./app { expect_nearest }
 import ./game { Game }
 import ./grid { Axis, Grid, Line, Move, Spot, Way }
 import ./picture { Picture, red }
@@ -88,12 +89,6 @@ test "space finds a kink that isn't selected" {
   expect player.press(up + right + " ").contains("2×2")
 }
 
-// How many arrows it takes to reach the start of a kink, without wrapping around.
-fn steps_to(cord: Grid, cursor: Spot, kink: Line) -> Int {
-  start = cursor.on(kink).on(Line { axis: kink.axis.across, place: cord.run(kink).low })
-  (start.row - cursor.row).abs() + (start.column - cursor.column).abs()
-}
-
 test "from anywhere, space takes a selected kink, or else the nearest" {
   var puzzle = Puzzle.new(:trefoil)
   expect puzzle.twist(:add_kink(row(0), 3, :on)) and puzzle.twist(:add_kink(column(6), 1, :back))
@@ -102,11 +97,8 @@ test "from anywhere, space takes a selected kink, or else the nearest" {
   var player = Player.new(puzzle)
   _ = player.press(player.keys_to(row(cursor.row)) + player.keys_to(column(cursor.column)) + " ")
   [:remove_kink(taken)] = player.app.game.round.moves else panic("no kink was removed")
-
-  selected = cord.kinks().filter(kink => cursor.line(kink.axis) == kink)
-  choices = if selected.is_empty() { cord.kinks() } else { selected }
-  expect cord.kinks().size > 1 and choices.has(taken)
-  expect choices.all(kink => steps_to(cord, cursor, taken) <= steps_to(cord, cursor, kink))
+  expect cord.kinks().size > 1
+  expect_nearest(cord, cursor, taken)
 }
 
 test "a refused swap changes nothing, and shows the strands in the way until the next key" {
