@@ -147,7 +147,8 @@ fn likeliest_kink(cord: Grid, cursor: Spot) -> Line {
 // A kink in a selected line comes before any other.
 fn distance(cord: Grid, cursor: Spot, kink: Line) -> (Bool, Int) {
   aside = (kink.place - cursor.line(kink.axis).place).abs()
-  along = (cord.run(kink).low - cursor.line(kink.axis.across).place).abs()
+  (run, place) = (cord.run(kink), cursor.line(kink.axis.across).place)
+  along = min((run.low - place).abs(), (run.high - place).abs())
   (aside > 0, aside + along)
 }
 
