@@ -101,6 +101,17 @@ test "from anywhere, space takes a selected kink, or else the nearest" {
   expect_nearest(cord, cursor, taken)
 }
 
+test "removing a kink above the cursor leaves the same row selected, and so does undoing that" {
+  var puzzle = Puzzle.new(:trefoil)
+  expect puzzle.twist(:add_kink(row(0), 3, :on))
+  var player = Player.new(puzzle)
+  expect player.app.cursor.row == 3
+  _ = player.press(" ")
+  expect player.app.game.round.moves == [:remove_kink(row(0))] and player.app.cursor.row == 2
+  _ = player.press("u")
+  expect player.app.cursor.row == 3
+}
+
 test "a refused swap changes nothing, and shows the strands in the way until the next key" {
   var player = Player.new(Puzzle.new(:trefoil), (80, 10))
   start = player.press("")
