@@ -18,8 +18,8 @@
 - The first tangle is 7 by 7, and there's no last level. `--level` takes 1 to 100.
 - Half of the tangles, at random, are plain loops. The rest are knots of up to six crossings.
 - Loops and knots of one size have the same number of crossings up to 12 by 12, and about the same beyond that, so counting doesn't tell them apart.
-- Sliding a row or a column off the edge rolls the grid. The cursor stays with the strands that it selected.
-- Space prefers a kink in a selected line. If there's no kink, it highlights the shorter selected run and the lines between its ends.
+- Sliding a row or a column off the edge rolls the grid. The cursor stays with the strands that it selected, through every move and undo. If one is removed as a kink, the next line takes its place.
+- Space prefers a kink in a selected line, and then the one with the nearest corner. If there's no kink, it highlights the shorter selected run and the lines between its ends.
 - A tangle can't be skipped. The cord can still be moved after the verdict, but untying it after a wrong call isn't a win.
 - The score can go below zero. Nothing is saved, and the level and the score are printed on the way out.
 - A grid that's too large for the terminal scrolls with the cursor. After a refusal, it scrolls to the strands in the way until the next key. If they're too far apart to fit, it shows the middle of them.

@@ -82,16 +82,15 @@ pub fn App.act(edit self, action: Action) {
 
   @notice = none
   mode = replace(edit @mode, :playing)
-  before: Grid = @cord()
   match action {
-    :select(axis, way) => @cursor = @cursor.on(before.beside(@cursor.line(axis), way))
-    :slide(axis, way) => @play(before.slide(@cursor.line(axis), way))
+    :select(axis, way) => @cursor = @cursor.on(@cord().beside(@cursor.line(axis), way))
+    :slide(axis, way) => @play(@cord().slide(@cursor.line(axis), way))
     :roll(axis, way) => @play(:roll(axis, way))
-    :remove_kink => @play(:remove_kink(likeliest_kink(before, @cursor)))
-    :undo => if not @game.round.undo() { @notice = :nothing_to_undo }
+    :remove_kink => @play(:remove_kink(likeliest_kink(@cord(), @cursor)))
+    :undo => @undo()
     :ask_to_call => if @game.round.outcome is :open { @mode = :confirming_call }
     :confirm_call => if mode is :confirming_call { @game.round.call_knot() }
-    :next_tangle => if mode is not :reading_help { return @next_tangle() }
+    :next_tangle => if mode is not :reading_help { @next_tangle() }
     :watch_answer => @watch_answer()
     :toggle_help => if mode is not :reading_help { @mode = :reading_help }
     :quit => @mode = if mode is :confirming_quit or not @is_under_way() {
@@ -101,8 +100,6 @@ pub fn App.act(edit self, action: Action) {
     }
     :dismiss => {}
   }
-
-  @cursor = follow(@cursor, before, @cord())
 }
 
 // The key that quits is beside those that slide, so one slip mustn't end a game that's under way.
@@ -132,7 +129,21 @@ pub fn App.step_answer(edit self) {
 }
 
 fn App.play(edit self, move: Move) {
-  if not @game.round.play(move) { @notice = :refused(move) }
+  before: Grid = @cord()
+  if @game.round.play(move) {
+    @cursor = follow(@cursor, move, before, @cord())
+  } else {
+    @notice = :refused(move)
+  }
+}
+
+fn App.undo(edit self) {
+  before: Grid = @cord()
+  if @game.round.moves.last() is some(move) and @game.round.undo() {
+    @cursor = follow(@cursor, move, before, @cord())
+  } else {
+    @notice = :nothing_to_undo
+  }
 }
 
 // The kink that's nearest to the cursor. If there's none, the shorter of the two selected runs.
@@ -152,15 +163,22 @@ fn distance(cord: Grid, cursor: Spot, kink: Line) -> (Bool, Int) {
   (aside > 0, aside + along)
 }
 
-// The cursor stays on the same two strands when they move, and inside a grid that shrinks.
-fn follow(cursor: Spot, before: Grid, after: Grid) -> Spot {
-  if after.size() != before.size() {
-    last = after.size() - 1
-    return Spot { column: min(cursor.column, last), row: min(cursor.row, last) }
-  }
-
+// The cursor stays on the same two strands when `move` is made, or taken back.
+fn follow(cursor: Spot, move: Move, before: Grid, after: Grid) -> Spot {
   Spot {
-    column: after.columns.places[before.columns.index_of(cursor.column)],
-    row: after.rows.places[before.rows.index_of(cursor.row)],
+    column: new_place(cursor.line(:column), move, before, after),
+    row: new_place(cursor.line(:row), move, before, after),
   }
+}
+
+fn new_place(line: Line, move: Move, before: Grid, after: Grid) -> Size {
+  :remove_kink(kink) =
+    move else return after.order(line.axis).places[before.order(line.axis).index_of(line.place)]
+
+  // Two lines come or go: the kink's own, and the one at its high end, which joins its neighbor.
+  growth = after.size() - before.size()
+  if growth < 0 and line == kink { return min(line.place, after.size() - 1) }
+  ends = if growth < 0 { before.run(kink) } else { after.run(kink) }
+  gap = if line.axis == kink.axis { kink.place } else { ends.high }
+  if line.place >= gap { line.place + growth } else { line.place }
 }
