@@ -1,4 +1,4 @@
-import ./samples { SmallSize, any_grid, column, row, trefoil }
+import ./samples { SmallSize, any_grid, column, grid_of, row, trefoil }
 
 fn picture(cord: Grid, marks: Marks, size: (Int, Int)) -> List<Text> {
   var frame = Frame.new(size)
@@ -101,4 +101,15 @@ test "a grid that's too wide scrolls to the runs of a refused swap" {
     red_rows = picture(cord, marks, (11, 13)).count(line => line.contains("═"))
     expect red_rows == if strands.is_empty() { 0 } else { 2 }
   }
+}
+
+test "hooks that are more than a screen apart aren't both out of sight" {
+  cord = grid_of([0, 2, 1, 3, 4, 5, 6, 7, 8, 9, 10, 11], [10, 1, 11, 2, 3, 4, 5, 6, 7, 8, 9, 0])
+  marks = Marks {
+    cursor: Spot { column: 0, row: 6 },
+    in_the_way: cord.in_the_way(:swap(column(0))),
+  }
+
+  expect marks.in_the_way[2..] == [row(10), row(1)]
+  expect picture(cord, marks, (50, 5)).any(line => line.contains("═"))
 }
