@@ -33,6 +33,15 @@ fn Scale.cell(self, place: Int) -> Int { @first + place * @pitch }
 
 // Centers `count` lines in the room. If they don't fit, scrolls to keep the focus in sight.
 fn Scale.fitted(count: Int, pitch: Int, room: Int, margin: Int, focus: Focus) -> Scale {
+  require pitch >= 1, focus.in_the_way.all(place => place < count)
+
+  // However little room there is, the strands in the way aren't all out of sight.
+  claim if room >= 1 and not focus.in_the_way.is_empty() {
+    any place in focus.in_the_way {
+      margin <= result.first + place * result.pitch < margin + room
+    }
+  }
+
   spare = room - ((count - 1) * pitch + 1)
   first = if spare >= 0 { spare / 2 } else { focus.scroll(pitch, room).clamp(spare, 0) }
   Scale { first: margin + first, pitch }

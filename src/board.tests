@@ -85,8 +85,15 @@ test "a grid that's too tall scrolls to the hooks of a refused swap" {
       if (first.place - second.place).abs() < part.size {
         expect part.has(whole[first.place]) and part.has(whole[second.place])
       } else {
-        // Both hooks can't be shown, but the two runs can, where they overlap.
-        expect part.has(whole[(first.place + second.place) / 2])
+        // Both hooks can't be shown, so the player picks one by selecting a row nearer to it.
+        (to_first, to_second) =
+          ((first.place - cursor_row).abs(), (second.place - cursor_row).abs())
+        expect (to_first <= to_second and part.has(whole[first.place]))
+          or (to_second <= to_first and part.has(whole[second.place]))
+
+        // The rest of the screen has the two runs, where they overlap.
+        overlap = whole[min(first.place, second.place)..=max(first.place, second.place)]
+        expect part.all(line => overlap.has(line))
       }
     }
   }
