@@ -22,5 +22,5 @@
 - Space prefers a kink in a selected line, and then the one with the nearest corner. If there's no kink, it highlights the shorter selected run and the lines between its ends.
 - A tangle can't be skipped. The cord can still be moved after the verdict, but untying it after a wrong call isn't a win.
 - The score can go below zero. Nothing is saved, and the level and the score are printed on the way out.
-- A grid that's too large for the terminal scrolls with the cursor. After a refusal, it scrolls to the strands in the way until the next key. If they're too far apart to fit, it shows the middle of them.
+- A grid that's too large for the terminal scrolls with the cursor. After a refusal, it scrolls to the strands in the way until the next key. If they're too far apart to fit, it shows those nearest to the cursor.
 - While a tangle is unsettled, and there are moves or points to lose, `q` has to be pressed twice.

@@ -62,8 +62,12 @@ fn Focus.new(cord: Grid, marks: Marks, axis: Axis) -> Focus {
 fn Focus.scroll(self, pitch: Int, room: Int) -> Int {
   centered = room / 2 - @selected * pitch
   (some(low), some(high)) = (@in_the_way.min(), @in_the_way.max()) else return centered
-  if (high - low) * pitch >= room { return room / 2 - (low + high) / 2 * pitch }
-  centered.clamp(-low * pitch, room - 1 - high * pitch)
+  (from_low, up_to_high) = (-low * pitch, room - 1 - high * pitch)
+  if from_low <= up_to_high { return centered.clamp(from_low, up_to_high) }
+
+  // They don't all fit, so show the nearest, and as much as possible of what's between them.
+  nearest = @in_the_way.min_by(place => (place - @selected).abs()) else panic("there's a lowest")
+  (room / 2 - nearest * pitch).clamp(up_to_high, from_low)
 }
 
 type Layout { x: Scale, y: Scale }
