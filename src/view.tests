@@ -223,6 +223,12 @@ test "undo goes back to the start, and says when it's there" {
   expect player.press("u").contains("no moves to undo")
 }
 
+test "Backspace undoes a move, whichever byte the terminal sends for it" {
+  var player = Player.new(one_kink())
+  start = player.press("")
+  expect player.press("W" + each("\x7f", "\x08")) == start
+}
+
 test "the square wins, and Enter deals a bigger tangle" {
   var player = Player.new(one_kink())
   expect player.press("\r").contains("Untie this one first")
