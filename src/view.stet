@@ -43,6 +43,9 @@ pub fn show(edit app: App) {
     if ui.is_pressed(key) { app.act(action) }
   }
 
+  // Some terminals send this for Backspace.
+  if ui.is_pressed(:char('h'), mods: :ctrl) { app.act(:undo) }
+
   if app.mode is :finished { ui.quit() }
 
   if app.mode is :watching(stage) and stage > 0 and ui.every("answer", answer_pace) {
