@@ -237,6 +237,12 @@ test "the square wins, and Enter deals a bigger tangle" {
   expect player.app.cursor == Spot { column: 4, row: 4 }
 }
 
+test "one space too many says that the square is as small as it gets" {
+  var player = Player.new(one_kink())
+  expect player.press("  ").contains("The square is as small as it gets. Press Enter for the next.")
+  Picture(player.look()).expect_in_the_way([])
+}
+
 test "a call counts only when y follows k" {
   var player = Player.new(scrambled(:trefoil))
   expect player.press("k").contains("Call it a knot?")
