@@ -64,6 +64,13 @@ pub fn App.act(edit self, action: Action) {
     not @cord().allows(move) and @game.round == was and @cursor == old @cursor
   }
 
+  // Removing a kink is refused only if no run anywhere is one step long.
+  claim if @notice is some(:refused(:remove_kink(_))) {
+    every line: Line {
+      if line.place < @cord().size() { @cord().run(line).high > @cord().run(line).low + 1 }
+    }
+  }
+
   // The verdict comes only from reaching the square, or from a call that was asked for first.
   claim if was.outcome is :open {
     match @game.round.outcome {
@@ -148,6 +155,10 @@ fn App.undo(edit self) {
 
 // The kink that's nearest to the cursor. If there's none, the shorter of the two selected runs.
 fn likeliest_kink(cord: Grid, cursor: Spot) -> Line {
+  claim every line: Line {
+    if cord.allows(:remove_kink(line)) { cord.allows(:remove_kink(result)) }
+  }
+
   kinks = cord.kinks()
   if kinks.min_by(kink => distance(cord, cursor, kink)) is some(nearest) { return nearest }
 

@@ -214,9 +214,20 @@ fn Grid.is_kink(self, line: Line) -> Bool {
 }
 
 pub fn Grid.kinks(self) -> List<Line> {
+  claim every line: Line { result.has(line) == @allows(:remove_kink(line)) }
+
   var kinks = List<Line>()
-  for axis in Axis.all {
+  for done, axis in Axis.all {
+    invariant every line: Line {
+      kinks.has(line) == (Int(line.axis) < done and @allows(:remove_kink(line)))
+    }
+
     for place in 0..@size() {
+      invariant every line: Line {
+        is_done = Int(line.axis) < done or (line.axis == axis and line.place < place)
+        kinks.has(line) == (is_done and @allows(:remove_kink(line)))
+      }
+
       if @is_kink(Line { axis, place }) { kinks.push(Line { axis, place }) }
     }
   }
