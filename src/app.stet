@@ -17,7 +17,7 @@ pub type Action =
   | dismiss
 
 // Why the last action did nothing.
-pub type Notice = refused(Move) | nothing_to_undo | not_settled
+pub type Notice = refused(Move) | already_square | nothing_to_undo | not_settled
 
 // A mode other than `playing` lasts only until the next action, so every key works in each of them.
 pub type Mode =
@@ -93,7 +93,7 @@ pub fn App.act(edit self, action: Action) {
     :select(axis, way) => @cursor = @cursor.on(@cord().beside(@cursor.line(axis), way))
     :slide(axis, way) => @play(@cord().slide(@cursor.line(axis), way))
     :roll(axis, way) => @play(:roll(axis, way))
-    :remove_kink => @play(:remove_kink(likeliest_kink(@cord(), @cursor)))
+    :remove_kink => @remove_kink()
     :undo => @undo()
     :ask_to_call => if @game.round.outcome is :open { @mode = :confirming_call }
     :confirm_call => if mode is :confirming_call { @game.round.call_knot() }
@@ -141,6 +141,14 @@ fn App.play(edit self, move: Move) {
     @cursor = follow(@cursor, move, before, @cord())
   } else {
     @notice = :refused(move)
+  }
+}
+
+fn App.remove_kink(edit self) {
+  if @cord().size() == smallest_size {
+    @notice = :already_square
+  } else {
+    @play(:remove_kink(likeliest_kink(@cord(), @cursor)))
   }
 }
 

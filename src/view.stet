@@ -124,6 +124,7 @@ fn explain(notice: Notice) -> Text {
     :refused(:swap(line)) =>
       "Blocked: those {line.axis.name}s overlap, and neither is inside the other."
     :refused(_) => "There's no kink to remove. A kink is a run that's just one step long."
+    :already_square => "The square is as small as it gets. Press Enter for the next."
     :nothing_to_undo => "There are no moves to undo."
     :not_settled => "Untie this one first, or call it a knot."
   }
