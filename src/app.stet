@@ -1,6 +1,7 @@
 // The state of the interface, and what the player can do to it. It knows nothing about keys.
 import ./game { Game }
 import ./grid { Axis, Grid, Line, Move, Spot, Way, smallest_size }
+import ./round { Round }
 
 pub type Action =
   | select(Axis, Way)
@@ -59,6 +60,17 @@ pub fn App.act(edit self, action: Action) {
     @game.round.stages == was.stages[..was.moves.size] and @notice is none and @mode is :playing
   }
 
+  // The cord changes only as the player asks, so nothing else can lose or add a move.
+  claim match action {
+    :slide(axis, way) => @has_tried(was, was.cord().slide((old @cursor).line(axis), way))
+    :roll(axis, way) => @has_tried(was, :roll(axis, way))
+    :remove_kink if was.cord().size() > smallest_size =>
+      @has_tried(was, :remove_kink(likeliest_kink(was.cord(), old @cursor)))
+    :undo if was.moves.size > 0 => @game.round.moves.size == was.moves.size - 1
+    :next_tangle if was.outcome is not :open => true
+    else => @game.round.stages == was.stages
+  }
+
   // A refused move changes nothing.
   claim if @notice is some(:refused(move)) {
     not @cord().allows(move) and @game.round == was and @cursor == old @cursor
@@ -78,6 +90,12 @@ pub fn App.act(edit self, action: Action) {
       :untied => @cord().size() == smallest_size
       :called(_) | :miscalled => action is :confirm_call and old @mode is :confirming_call
     }
+  }
+
+  // A confirmed call always brings the verdict.
+  claim if action is :ask_to_call and was.outcome is :open { @mode is :confirming_call }
+  claim if action is :confirm_call and old @mode is :confirming_call {
+    @game.round.outcome is not :open
   }
 
   // A tangle is left only once it's settled, and from then until it's left, the score stands.
@@ -106,6 +124,15 @@ pub fn App.act(edit self, action: Action) {
       :confirming_quit
     }
     :dismiss => {}
+  }
+}
+
+// Whether just this move was made, if it was allowed, and otherwise refused with a notice.
+spec fn App.has_tried(self, was: Round, move: Move) -> Bool {
+  if was.cord().allows(move) {
+    @game.round.moves == was.moves + [move] and @notice is none
+  } else {
+    @notice == some(:refused(move))
   }
 }
 

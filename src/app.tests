@@ -1,6 +1,5 @@
 import random
 import ./puzzle { Puzzle }
-import ./round { Round }
 import ./samples { SmallSize, any_grid, column, grid_of, row }
 
 test "a kink one step to the left is nearer than one that's two steps up" {
