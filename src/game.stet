@@ -22,8 +22,13 @@ pub fn Game.score(self) -> Int { @earlier_points + @round.points() }
 // Deals the next tangle, which is bigger after a win. Returns false if this one isn't settled.
 pub fn Game.advance(edit self) -> Bool {
   claim result == (old @round.outcome is not :open)
-  claim @level == old @level + if (old @round).is_won() { 1 } else { 0 }
+  claim @level == old @level + if old @round.outcome is :untied | :called(_) { 1 } else { 0 }
   claim @score() == (old self).score()
+
+  // The tangles keep growing with the level, and each begins unsettled.
+  claim if result {
+    @round.cord().size() >= 6 + @level and @round.outcome is :open
+  }
 
   if @round.outcome is :open { return false }
   @earlier_points += @round.points()

@@ -52,6 +52,8 @@ pub fn Puzzle.tangle(self) -> read Grid { @stages[@moves_back.size] }
 
 // Tangles the cord further. Returns false, and does nothing, if the twist isn't legal.
 pub fn Puzzle.twist(edit self, twist: Twist) -> Bool {
+  claim @tangle().size() >= (old self).tangle().size()
+
   (cord, back) = twisted(@tangle(), twist) else return false
   proof moves_keep_balance(cord, back)
   @stages.push(cord)

@@ -40,7 +40,7 @@ pub fn deal(size: TangleSize, edit rng: Rng) -> Puzzle {
 }
 
 pub fn scramble(shape: Shape, size: TangleSize, edit rng: Rng) -> Puzzle {
-  claim result.shape == shape
+  claim result.shape == shape and result.tangle().size() >= size
 
   var puzzle = Puzzle.new(shape)
   while puzzle.tangle().size() < size {
@@ -49,7 +49,12 @@ pub fn scramble(shape: Shape, size: TangleSize, edit rng: Rng) -> Puzzle {
     for _ in 0..stirs { improve(edit puzzle, :stir, edit rng) }
   }
 
-  for _ in 0..stirs { improve(edit puzzle, :stir, edit rng) }
+  for _ in 0..stirs {
+    invariant puzzle.tangle().size() >= size
+
+    improve(edit puzzle, :stir, edit rng)
+  }
+
   puzzle
 }
 
@@ -60,6 +65,9 @@ type Flurry { cord: Grid, twists: List<Twist> = [] }
 
 // Makes the best of several flurries. A stir is only made if it helps.
 fn improve(edit puzzle: Puzzle, goal: Goal, edit rng: Rng) {
+  claim puzzle.shape == old puzzle.shape
+  claim puzzle.tangle().size() >= (old puzzle).tangle().size()
+
   var flurries = List<Flurry>()
   if goal is :stir { flurries.push(Flurry { cord: puzzle.tangle() }) }
   for _ in 0..tries {
@@ -69,6 +77,8 @@ fn improve(edit puzzle: Puzzle, goal: Goal, edit rng: Rng) {
   best = flurries.min_by(flurry => (dullness(flurry.cord), flurry.twists.size))
     else panic("there's always a flurry")
   for twist in best.twists {
+    invariant puzzle.tangle().size() >= (old puzzle).tangle().size()
+
     if not puzzle.twist(twist) { panic("a flurry has only legal twists") }
   }
 }
