@@ -35,6 +35,9 @@ pub type App {
   pub readonly mode: Mode = :playing,
   pub readonly notice: Notice? = none,
 }
+  // The cursor is always on the grid.
+  claim @cursor.row < @game.round.cord().size() and @cursor.column < @game.round.cord().size()
+
   // The answer is replayed only after the verdict.
   claim if @mode is :watching(stage) {
     @game.round.outcome is not :open and stage < @game.round.puzzle.stages.size
@@ -144,7 +147,7 @@ fn App.is_under_way(self) -> Bool {
 fn App.next_tangle(edit self) {
   proved require @mode is :playing
 
-  if @game.advance() { @cursor = @cord().middle() } else { @notice = :not_settled }
+  if @game.advance() { @cursor = @game.round.cord().middle() } else { @notice = :not_settled }
 }
 
 fn App.watch_answer(edit self) {
@@ -165,7 +168,7 @@ pub fn App.step_answer(edit self) {
 fn App.play(edit self, move: Move) {
   before: Grid = @cord()
   if @game.round.play(move) {
-    @cursor = follow(@cursor, move, before, @cord())
+    @cursor = follow(@cursor, move, before, @game.round.cord())
   } else {
     @notice = :refused(move)
   }
@@ -182,7 +185,7 @@ fn App.remove_kink(edit self) {
 fn App.undo(edit self) {
   before: Grid = @cord()
   if @game.round.moves.last() is some(move) and @game.round.undo() {
-    @cursor = follow(@cursor, move, before, @cord())
+    @cursor = follow(@cursor, move, before, @game.round.cord())
   } else {
     @notice = :nothing_to_undo
   }
