@@ -77,3 +77,33 @@ test "the strands in the way of a swap, and of a run that isn't a kink" {
   expect trefoil().in_the_way(:swap(row(0))) == [row(0), row(1), column(2), column(1)]
   expect trefoil().in_the_way(:remove_kink(column(0))) == [column(0), row(1), row(2)]
 }
+
+// Searches the swaps and rolls for a kink, and removes the first that it finds.
+fn shrunk(start: Grid) -> Grid? {
+  var waiting = Deque<Grid>(), seen = Set<(List<Size>, List<Size>)>()
+  waiting.push_back(start)
+  while waiting.pop_front() is some(cord) {
+    if cord.kinks().first() is some(kink) { return cord.after(:remove_kink(kink)) }
+    key = (cord.columns.places, cord.rows.places)
+    if seen.has(key) { continue }
+    seen.add(key)
+    for axis in Axis.all {
+      for place in 0..cord.size() {
+        move = cord.slide(Line { axis, place }, :on)
+        if cord.allows(move) { waiting.push_back(cord.after(move)) }
+      }
+    }
+  }
+
+  none
+}
+
+// No knot that fits on grids this small has the polynomial of a plain loop.
+test "any plain loop shrinks to the square with no undo, and any knot gets stuck" (seed: u64) {
+  for size in 3..=9 {
+    start = any_grid(size, seed)
+    var cord = copy start
+    while shrunk(cord) is some(smaller) { cord = smaller }
+    expect (cord.size() == smallest_size) == (fingerprint(start) == 1)
+  }
+}
