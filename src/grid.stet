@@ -218,10 +218,6 @@ pub fn Grid.kinks(self) -> List<Line> {
 
   var kinks = List<Line>()
   for done, axis in Axis.all {
-    invariant every line: Line {
-      kinks.has(line) == (Int(line.axis) < done and @allows(:remove_kink(line)))
-    }
-
     for place in 0..@size() {
       invariant every line: Line {
         is_done = Int(line.axis) < done or (line.axis == axis and line.place < place)

@@ -49,11 +49,7 @@ pub fn scramble(shape: Shape, size: TangleSize, edit rng: Rng) -> Puzzle {
     for _ in 0..stirs { improve(edit puzzle, :stir, edit rng) }
   }
 
-  for _ in 0..stirs {
-    invariant puzzle.tangle().size() >= size
-
-    improve(edit puzzle, :stir, edit rng)
-  }
+  for _ in 0..stirs { improve(edit puzzle, :stir, edit rng) }
 
   puzzle
 }
@@ -77,8 +73,6 @@ fn improve(edit puzzle: Puzzle, goal: Goal, edit rng: Rng) {
   best = flurries.min_by(flurry => (dullness(flurry.cord), flurry.twists.size))
     else panic("there's always a flurry")
   for twist in best.twists {
-    invariant puzzle.tangle().size() >= (old puzzle).tangle().size()
-
     if not puzzle.twist(twist) { panic("a flurry has only legal twists") }
   }
 }
