@@ -3,6 +3,9 @@
 ## Open questions
 - **Do two runs that end in the same column count as "nested or clear"?** Here they do, since they can slide past each other. A swap is refused only when the runs interleave.
 - **Does "undo is always available" cover calling the knot?** Here it doesn't, or guessing would be free. Undo takes back moves at any time, even after the verdict, but the verdict stands. So the game asks before it takes a call.
+- **May the first tangles be learnable?** At 7 by 7 there are only about 300, every knot is a trefoil, and a player who knew the odds could get three in four right by counting the allowed swaps. Starting at 10 by 10 would end that, but make the opening harder.
+- **Should `q` ask again after a verdict too?** Here one press quits then, and the score is lost, though the cord can still be moved and `q` is beside `w` and `a`. The alternative is to ask whenever there's a score.
+- **Should the replay of the answer scroll?** Here it shows the middle of a grid that doesn't fit, which at 80 by 24 is from level 14 on, and an arrow stops it. It could follow each move instead.
 
 ## Rules that must always hold
 1. No move that I'm allowed to make passes the cord through itself.

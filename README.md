@@ -38,21 +38,22 @@ These hold for grids of every size.
 - Only a run one step long can be removed as a kink. A swap exchanges two runs, a roll carries one around, and a removal joins the two lines at the kink's ends. Every other run stays between the same strands.
 - **A "plain loop" can be undone.** Allowed moves lead from its tangle to the square, and undo can always get you back to that tangle.
 - **A "knot" can't be undone.** No allowed moves take it to the square, however many you make. Each known knot has a Fox coloring, no move gains or loses one, and the square has none. The proof starts in src/knots/knotted.stet.
+- A slide, a roll or a removal makes that one move, or is refused with a notice. A removal fails only on the square, or if no run is one step long. Nothing else changes your cord, except undo and going on to the next tangle. The cursor is always on the grid.
 - Undo takes back the last move whenever there is one, on every screen and after any verdict.
 - A refused move changes nothing. For a swap, the strands that are named as in the way are the two runs and the two that hook them. For a run that's too long to be a kink, they're it and the lines between its ends.
-- A tangle is settled only by reaching the square, which wins, or by a confirmed call, which wins exactly when it's a knot. The first verdict stands, and the answer can't be replayed before it.
+- A tangle is settled only by reaching the square, which wins, or by a confirmed call, which wins exactly when it's a knot. A confirmed call always settles it. The first verdict stands, and the answer can't be replayed before it.
 - A win earns points, and a wrong call costs some. Nothing that you do after the verdict changes them, and going on to the next tangle keeps the score.
+- Each win raises the level by one, and the next tangle has at least six more rows than its level.
 
-The proofs stop at the game's state, and don't reach the keys or the screen. They also don't rule out a crash, or show that dealing a tangle ends.
+The proofs stop at the game's state, and don't reach the keys or the screen, apart from the arithmetic that scrolls to a strand in the way. They also don't rule out a crash, or show that dealing a tangle ends.
 
 ## What's only tested
 - That each knot is the one that it's named for, and that moves keep one kind of knot from turning into another. The tests compare Alexander polynomials, which they work out without the game's moves, for moves on grids of up to 12 by 12 and deals of up to 16 by 16.
 - That the screen keeps the answer secret until the verdict. Two players get the same tangle with different answers, and every cell of their screens has to match.
 - The picture, with the vertical strand on top, and the highlights and their colors, which the tests read back off the screen.
-- That each key does its job, and that the keys can make the moves that solve a loop.
-- The exact points, each tangle's size, the options, that games without `--seed` differ, and that loops and knots look alike.
+- That each key does its job, and that the keys can make the moves that solve a loop. That Space takes the nearest kink, and that the cursor stays with its strands.
+- That you never need undo to solve a loop, on random grids of up to 9 by 9. Beyond that, it rests on Dynnikov's theorem (2006), that these moves shrink any plain loop from any position.
+- The exact points, each tangle's exact size, the options, that games without `--seed` differ, and that loops and knots come about equally often.
 
 ## What's checked as it runs
 Indexes and arithmetic that the compiler couldn't prove safe, that each known knot's table is a valid grid, and that the dealer chose only legal twists. Up to 12 by 12, the dealer also counts each tangle's crossings, and scrambles again until they're the set number for its size.
-
-You shouldn't need undo to solve a loop: by Dynnikov's theorem (2006), these moves shrink any plain loop from any position. That isn't checked here.
