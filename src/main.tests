@@ -27,6 +27,22 @@ test "the score is printed on the way out" {
   expect main() == 0 and Stdout.out.ends_with("Level 1, score {points}.\n")
 }
 
+test "after a win, the first q asks and the second quits" {
+  run_as_written()
+  Env.arguments = ["--seed", "10"]
+  Stdin.after(1s, "kyq")
+  Stdin.after(2s, "q")
+  expect main() == 0 and Stdout.out.contains("Press q again to quit.")
+  expect Stdout.out.ends_with("Level 1, score 70.\n")
+}
+
+test "one q quits at any starting level, once every move is undone" {
+  run_as_written()
+  Env.arguments = ["--level", "5", "--seed", "1"]
+  Stdin.after(1s, "Wuq")
+  expect main() == 0 and Stdout.out.ends_with("Level 5, score 0.\n")
+}
+
 test "Ctrl-C isn't a success" {
   run_as_written()
   Stdin.after(1s, "\x03")

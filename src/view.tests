@@ -3,7 +3,7 @@ import random
 import extra/tui { Frame }
 import ./alexander { fingerprint }
 import ./app { expect_nearest }
-import ./game { Game }
+import ./game { Game, Level }
 import ./grid { Axis, Grid, Line, Move, Spot, Way }
 import ./picture { Picture, red }
 import ./puzzle { Puzzle, with_answer_of }
@@ -23,6 +23,11 @@ fn Player.new(take puzzle: Puzzle, size: (Int, Int) = (80, 24)) -> Player {
   var game = Game.new(1, 1)
   game.round = Round.new(puzzle)
   Player { app: App.new(game), session: ui.Session.new(size) }
+}
+
+// As the program begins, given --level and --seed.
+fn Player.start(level: Level, seed: u64, size: (Int, Int) = (80, 24)) -> Player {
+  Player { app: App.new(Game.new(level, seed)), session: ui.Session.new(size) }
 }
 
 fn Player.look(edit self) -> Frame {
@@ -366,6 +371,34 @@ test "it takes two presses of q to quit in the middle of a tangle" {
 test "it takes two presses of q to give up points, even before the first move" {
   var player = Player.new(scrambled(:trefoil))
   expect player.press("ky\rq").contains("Press q again") and not player.session.has_quit()
+}
+
+fn Player.expect_q_to_ask(edit self) {
+  expect @press("q").contains("Press q again to quit.") and not @session.has_quit()
+}
+
+test "q asks after the verdict, and a second q quits" {
+  var player = Player.start(1, 10)
+  expect player.press("ky").contains("Level 1   Score 70")
+  player.expect_q_to_ask()
+  _ = player.press("q")
+  expect player.session.has_quit()
+}
+
+test "q asks at a later tangle, even if the points add up to 0" {
+  var player = Player.start(1, 2)
+  expect player.press("ky\rky\r").contains("Level 2   Score 0")
+  player.expect_q_to_ask()
+}
+
+test "q asks in the replay, and another key withdraws the question and does its job" {
+  var player = Player.start(1, 1)
+  expect player.press("kyv").contains("Retracing the scramble")
+  player.expect_q_to_ask()
+  expect not player.press("W").contains("Press q again")
+  expect player.app.game.round.moves == [:roll(:row, :back)]
+  Picture(player.look()).expect_cord(player.app.cord())
+  player.expect_q_to_ask()
 }
 
 test "whatever is pressed, the verdict fits the cord, and undo reaches the start" (
