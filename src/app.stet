@@ -108,6 +108,23 @@ pub fn App.act(edit self, action: Action) {
 
   claim if was.outcome is not :open { @game.score() == (old @game).score() }
 
+  // Quitting asks first, unless there's nothing to lose. Any other action withdraws the question.
+  claim if action is :quit {
+    is_untouched = old @game.is_first_round and was.outcome is :open and was.moves.size == 0
+    is_final = is_untouched or old @mode is :confirming_quit
+    @notice is none and @mode == if is_final { :finished } else { :confirming_quit }
+  } else {
+    @mode is not :confirming_quit and @mode is not :finished
+  }
+
+  // **One press never loses a move, a verdict, a level or a score.**
+  claim if @mode is :finished and old @mode is not :confirming_quit {
+    was.moves.size == 0
+      and was.outcome is :open
+      and @game.level == @game.starting_level
+      and @game.score() == 0
+  }
+
   @notice = none
   mode = replace(edit @mode, :playing)
   match action {

@@ -5,7 +5,16 @@ import ./scramble
 
 pub type Level = Size where it >= 1
 
-pub type Game { pub round: Round, pub readonly level: Level, earlier_points: Int = 0, rng: Rng }
+pub type Game {
+  pub round: Round,
+  pub readonly level: Level,
+  pub readonly starting_level: ProofOnly<Level>,
+  pub readonly is_first_round: Bool = true,
+  earlier_points: Int = 0,
+  rng: Rng,
+}
+  // No level or points come from before the first round.
+  claim if @is_first_round { @level == @starting_level and @earlier_points == 0 }
 
 // The first tangle is 7 by 7, and each level adds a row and a column.
 fn deal_round(level: Level, edit rng: Rng) -> Round {
@@ -13,8 +22,10 @@ fn deal_round(level: Level, edit rng: Rng) -> Round {
 }
 
 pub fn Game.new(level: Level, seed: u64) -> Game {
+  claim result.is_first_round and result.starting_level == level
+
   var rng = random.new(seed)
-  Game { round: deal_round(level, edit rng), level, rng }
+  Game { round: deal_round(level, edit rng), level, starting_level: proof_only(level), rng }
 }
 
 pub fn Game.score(self) -> Int { @earlier_points + @round.points() }
@@ -24,6 +35,8 @@ pub fn Game.advance(edit self) -> Bool {
   claim result == (old @round.outcome is not :open)
   claim @level == old @level + if old @round.outcome is :untied | :called(_) { 1 } else { 0 }
   claim @score() == (old self).score()
+  claim @is_first_round == (old @is_first_round and not result)
+  claim @starting_level == old @starting_level
 
   // The tangles keep growing with the level, and each begins unsettled.
   claim if result {
@@ -31,6 +44,7 @@ pub fn Game.advance(edit self) -> Bool {
   }
 
   if @round.outcome is :open { return false }
+  @is_first_round = false
   @earlier_points += @round.points()
   if @round.is_won() { @level += 1 }
   @round = deal_round(@level, edit @rng)
