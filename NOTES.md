@@ -4,7 +4,6 @@
 - **Do two runs that end in the same column count as "nested or clear"?** Here they do, since they can slide past each other. A swap is refused only when the runs interleave.
 - **Does "undo is always available" cover calling the knot?** Here it doesn't, or guessing would be free. Undo takes back moves at any time, even after the verdict, but the verdict stands. So the game asks before it takes a call.
 - **May the first tangles be learnable?** At 7 by 7 there are only about 300, every knot is a trefoil, and a player who knew the odds could get three in four right by counting the allowed swaps. Starting at 10 by 10 would end that, but make the opening harder.
-- **Should `q` ask again after a verdict too?** Here one press quits then, and the score is lost, though the cord can still be moved and `q` is beside `w` and `a`. The alternative is to ask whenever there's a score.
 - **Should the replay of the answer scroll?** Here it shows the middle of a grid that doesn't fit, which at 80 by 24 is from level 14 on, and an arrow stops it. It could follow each move instead.
 
 ## Rules that must always hold
@@ -16,6 +15,7 @@
 6. Undo always takes back my last move, all the way to the start.
 7. I win only by reaching the square or by rightly calling a knot, and a tangle scores only once.
 8. Until the verdict, nothing on the screen depends on the answer, except the tangle itself.
+9. One press of `q` never loses a move, a verdict, a level or a score.
 
 ## Other rules
 - The first tangle is 7 by 7, and there's no last level. `--level` takes 1 to 100.
@@ -26,4 +26,4 @@
 - A tangle can't be skipped. The cord can still be moved after the verdict, but untying it after a wrong call isn't a win.
 - The score can go below zero. Nothing is saved, and the level and the score are printed on the way out.
 - A grid that's too large for the terminal scrolls with the cursor. After a refusal, it scrolls to the strands in the way until the next key. If they're too far apart to fit, it shows those nearest to the cursor.
-- While a tangle is unsettled, and there are moves or points to lose, `q` has to be pressed twice.
+- One `q` quits only on the first tangle since the program started, with no verdict and no move to undo. At any other time it leaves the replay or the help, and asks for a second `q`. Any other of the game's keys withdraws the question and does its usual job. Ctrl-C never asks.

@@ -138,7 +138,7 @@ pub fn App.act(edit self, action: Action) {
     :next_tangle => if mode is not :reading_help { @next_tangle() }
     :watch_answer => @watch_answer()
     :toggle_help => if mode is not :reading_help { @mode = :reading_help }
-    :quit => @mode = if mode is :confirming_quit or not @is_under_way() {
+    :quit => @mode = if mode is :confirming_quit or @has_nothing_to_lose() {
       :finished
     } else {
       :confirming_quit
@@ -157,8 +157,8 @@ spec fn App.has_tried(self, was: Round, move: Move) -> Bool {
 }
 
 // The key that quits is beside those that slide, so one slip mustn't end a game that's under way.
-fn App.is_under_way(self) -> Bool {
-  @game.round.outcome is :open and (@game.round.moves.size > 0 or @game.score() != 0)
+fn App.has_nothing_to_lose(self) -> Bool {
+  @game.is_first_round and @game.round.outcome is :open and @game.round.moves.is_empty()
 }
 
 fn App.next_tangle(edit self) {

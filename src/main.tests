@@ -22,7 +22,7 @@ test "q quits, and the terminal is put back" {
 test "the score is printed on the way out" {
   run_as_written()
   Env.arguments = ["--seed", "1"]
-  Stdin.after(1s, "kyq")
+  Stdin.after(1s, "kyqq")
   points = if Game.new(1, 1).round.puzzle.shape.is_knot() { 70 } else { -70 }
   expect main() == 0 and Stdout.out.ends_with("Level 1, score {points}.\n")
 }

@@ -401,6 +401,28 @@ test "q asks in the replay, and another key withdraws the question and does its 
   player.expect_q_to_ask()
 }
 
+test "on any screen, q asks just when there's something to lose" {
+  (keys, has_something_to_lose) =
+    each(("", false), ("Wu", false), ("W", true), ("ky", true), ("ky\r", true))
+  var player = Player.start(1, 1, each((80, 24), (40, 12)))
+  _ = player.press(keys + each("", "?", "v", "k", "\r?"))
+  if has_something_to_lose { player.expect_q_to_ask() }
+  _ = player.press("q")
+  expect player.session.has_quit()
+}
+
+test "after one q, every other key does just what it would have done" {
+  opening = each("W", "Wky")
+  for (key, action) in bindings {
+    if action is :quit { continue }
+    var asked = Player.new(scrambled(:trefoil)), unasked = Player.new(scrambled(:trefoil))
+    _ = asked.press(opening + "q")
+    _ = unasked.press(opening)
+    expect asked.press_key(key).runs() == unasked.press_key(key).runs()
+    expect not asked.session.has_quit()
+  }
+}
+
 test "whatever is pressed, the verdict fits the cord, and undo reaches the start" (
   is_knot: Bool,
   choices: List<u8>,

@@ -25,7 +25,7 @@ try:
     wait_for("106×106")
     os.write(terminal, b"wasdWASD " * 10 + b"u" * 90 + b"ky")
     wait_for("1060 points")
-    os.write(terminal, b"q")
+    os.write(terminal, b"qq")
     wait_for("Level 100, score ")
     assert game.wait(30) == 0
 finally:
