@@ -12,12 +12,12 @@ import ./samples { column, row, scrambled }
 import ./scramble { scramble }
 import ./shape { Shape }
 
-const up = "\x1b[A"
-const down = "\x1b[B"
+pub const up = "\x1b[A"
+pub const down = "\x1b[B"
 const right = "\x1b[C"
 const left = "\x1b[D"
 
-type Player { app: App, session: ui.Session }
+pub data Player { app: App, session: ui.Session }
 
 fn Player.new(take puzzle: Puzzle, size: (Int, Int) = (80, 24)) -> Player {
   var game = Game.new(1, 1)
@@ -26,7 +26,7 @@ fn Player.new(take puzzle: Puzzle, size: (Int, Int) = (80, 24)) -> Player {
 }
 
 // As the program begins, given --level and --seed.
-fn Player.start(level: Level, seed: u64, size: (Int, Int) = (80, 24)) -> Player {
+pub fn Player.start(level: Level, seed: u64, size: (Int, Int) = (80, 24)) -> Player {
   Player { app: App.new(Game.new(level, seed)), session: ui.Session.new(size) }
 }
 
@@ -35,7 +35,7 @@ fn Player.look(edit self) -> Frame {
 }
 
 // Returns the text on the screen afterward.
-fn Player.press(edit self, keys: Str) -> Text {
+pub fn Player.press(edit self, keys: Str) -> Text {
   @session.send_keys(keys)
   @look().text()
 }

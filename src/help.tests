@@ -1,0 +1,86 @@
+// These read the help off the screen, as a player would.
+import ./view { Player, down, up }
+
+const every_word = """
+  Shrink the cord to a plain square, or decide that it can't be done and call it a knot.
+  No move ever passes the cord through itself.
+  arrows Select a row and a column.
+  w s a d Slide the selected row up or down, or the column left or right.
+  It swaps with its neighbor, unless their runs hook each other:
+  nested: yes clear: yes hooked: no
+  W S A D Roll the grid, which carries one edge around to the other side.
+  space Remove the nearest kink, which is a run just one step long.
+  u Undo a move, at any time.
+  k Call it a knot. A wrong call costs points, and can't be undone.
+  A plain loop can always be shrunk further, but a knot gets stuck.
+  """
+
+const drawings: List<[Str; 3]> = [
+  ["╭───────────╮", "    ╭───╮    ", " nested: yes "],
+  ["╭───╮        ", "        ╭───╮", " clear: yes  "],
+  ["╭───────╮    ", "    ╭───│───╮", " hooked: no  "],
+]
+
+// The rows inside the help's border.
+fn rows_in_view(screen: Str) -> List<Text> {
+  expect screen.contains("How to play") and screen.contains("Press Esc to go back.")
+  rows = screen.lines().filter(line => line.starts_with("│"))
+  rows.map(row => Text(row.trim_prefix("│").trim_suffix("│")))
+}
+
+// Presses the down arrow for as long as the screen says that there's more. Returns each row seen.
+fn read_to_end(edit player: Player) -> List<Text> {
+  var screen = player.press("")
+  var page = rows_in_view(screen)
+  while screen.contains("for more") {
+    screen = player.press(down)
+    rows = rows_in_view(screen)
+    expect rows[..rows.size - 1] == page.last_items(rows.size - 1) and page.size < 100
+    page.push(rows[rows.size - 1])
+  }
+
+  page
+}
+
+// Whether the drawing's rows are on the page, one right below another.
+fn has_drawing(page: [Text], drawing: [Str]) -> Bool {
+  glyphs = drawing.map(row => row.char_list())
+  for y in 0..=page.size - drawing.size {
+    rows = page[y..y + drawing.size].map(row => row.char_list())
+    for x in 0..=rows[0].size - glyphs[0].size {
+      if rows.map(row => copy row[x..x + glyphs[0].size]) == glyphs { return true }
+    }
+  }
+
+  false
+}
+
+fn expect_whole(page: [Text]) {
+  prose = page.filter(row => not row.contains("╭")).join(" ")
+  expect prose.words().list() == every_word.words().list()
+  for drawing in drawings { expect has_drawing(page, drawing) }
+}
+
+test "in a small terminal, the down arrow shows all of the help, and Esc goes back" {
+  var player = Player.start(1, 1, each((60, 20), (40, 12), (80, 18)))
+  board = player.press("")
+  top = player.press("?")
+  expect_whole(read_to_end(edit player))
+  end = player.press("")
+  expect end != top and player.press(down) == end
+  expect player.press("\x1b") == board and player.press("?") == top
+}
+
+test "at 80 by 24 the help is all in view, and the arrows change nothing" {
+  var player = Player.start(1, 1)
+  screen = player.press("?")
+  expect_whole(rows_in_view(screen))
+  expect not screen.contains("for more") and player.press(each(down, up)) == screen
+}
+
+test "enlarging the terminal at the help's end brings all of it into view" {
+  var player = Player.start(1, 1, (40, 12))
+  _ = player.press("?" + down.repeat(100))
+  player.session.resize((80, 24))
+  expect_whole(rows_in_view(player.press("")))
+}
