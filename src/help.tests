@@ -84,3 +84,65 @@ test "enlarging the terminal at the help's end brings all of it into view" {
   player.session.resize((80, 24))
   expect_whole(rows_in_view(player.press("")))
 }
+
+// A sentence goes on in the next row only if its next word wouldn't fit in this one.
+fn expect_flowing(page: [Text]) {
+  for y, row in page {
+    is_drawing = ["╭", ": yes", ": no"].any(mark => row.contains(mark))
+    text = row.trim_end()
+    if is_drawing or text.is_empty() or text.ends_with(".") or text.ends_with(":") { continue }
+    next_word = page[y + 1].words().first() else panic("a sentence breaks off")
+    expect text.size + 1 + next_word.size > row.size
+  }
+}
+
+fn expect_readable(size: (Int, Int)) {
+  var player = Player.start(1, 1, size)
+  top = player.press("?")
+  page = read_to_end(edit player)
+  expect_whole(page)
+  expect_flowing(page)
+  end = player.press("")
+  expect player.press(down) == end
+
+  // The up arrow goes back a row at a time, and stops at the top.
+  height = rows_in_view(top).size
+  for y in reverse 0..page.size - height {
+    expect rows_in_view(player.press(up)) == page[y..y + height]
+  }
+
+  expect player.press(up) == top
+}
+
+test "all of the help can be read at every width, in the shortest terminal" {
+  expect_readable((each(40..=100), 12))
+}
+
+test "all of the help can be read at every height, in the narrowest terminal" {
+  expect_readable((40, each(12..=45)))
+}
+
+test "all of the help can be read at any size from 40 by 12 up" (wider: u8, taller: u8) {
+  expect_readable((40 + Int(wider), 12 + Int(taller)))
+}
+
+type Step = scroll_up | scroll_down | resize(columns: u8, rows: u8)
+
+test "at no size do up and down close the help, or change the game" (steps: List<Step>) {
+  var player = Player.start(1, 1, each((0, 0), (1, 1), (10, 3), (40, 12)))
+  _ = player.press("Wky")
+  before = (player.app.game.round, player.app.cursor)
+  _ = player.press("?")
+  for step in steps.first_items(20) {
+    if step is :resize(columns, rows) { player.session.resize((Int(columns), Int(rows))) }
+    _ = player.press(match step {
+      :scroll_up => up
+      :scroll_down => down
+      :resize(_, _) => ""
+    })
+  }
+
+  player.session.resize((80, 24))
+  expect_whole(rows_in_view(player.press("")))
+  expect (player.app.game.round, player.app.cursor) == before
+}
