@@ -16,6 +16,7 @@
 7. I win only by reaching the square or by rightly calling a knot, and a tangle scores only once.
 8. Until the verdict, nothing on the screen depends on the answer, except the tangle itself.
 9. One press of `q` never loses a move, a verdict, a level or a score.
+10. From 40 by 12 up, I can read all of the help, and reading it changes nothing in my game.
 
 ## Other rules
 - The first tangle is 7 by 7, and there's no last level. `--level` takes 1 to 100.
@@ -27,3 +28,5 @@
 - The score can go below zero. Nothing is saved, and the level and the score are printed on the way out.
 - A grid that's too large for the terminal scrolls with the cursor. After a refusal, it scrolls to the strands in the way until the next key. If they're too far apart to fit, it shows those nearest to the cursor.
 - One `q` quits only on the first tangle since the program started, with no verdict and no move to undo. At any other time it leaves the replay or the help, and asks for a second `q`. Any other of the game's keys withdraws the question and does its usual job. Ctrl-C never asks.
+- The help's sentences flow to the width, and its three pictures stand side by side only as far as they fit, each whole above its label. Below 40 by 12 it may be cut off, but nothing crashes.
+- The help opens at its top. At any size, the up and down arrows only scroll it, a line at a time, and the bottom line says when there's more. Esc, `?` and Enter just close it, and any other of the game's keys closes it and does its usual job. Like any key, `?` ends a replay, a question or a refusal's highlight.

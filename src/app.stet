@@ -26,8 +26,8 @@ pub type Mode =
   | confirming_call
   | confirming_quit
   | finished
-  | reading_help
-  | watching(stage: Size)  // of the puzzle, counting down to its shape
+  | reading_help(top: Size)  // the first row in view
+  | watching(stage: Size)    // of the puzzle, counting down to its shape
 
 pub type App {
   pub readonly game: Game,
@@ -108,6 +108,14 @@ pub fn App.act(edit self, action: Action) {
 
   claim if was.outcome is not :open { @game.score() == (old @game).score() }
 
+  // **Opening the help and closing it change nothing in the game.** It opens at its top.
+  spec was_reading = old @mode is :reading_help(_)
+  claim if action is :toggle_help | :dismiss or (action is :next_tangle and was_reading) {
+    identical(@game, old @game) and @cursor == old @cursor
+  }
+
+  claim if action is :toggle_help and not was_reading { @mode == :reading_help(0) }
+
   // Quitting asks first, unless there's nothing to lose. Any other action withdraws the question.
   claim if action is :quit {
     is_untouched = old @game.is_first_round and was.outcome is :open and was.moves.size == 0
@@ -135,9 +143,9 @@ pub fn App.act(edit self, action: Action) {
     :undo => @undo()
     :ask_to_call => if @game.round.outcome is :open { @mode = :confirming_call }
     :confirm_call => if mode is :confirming_call { @game.round.call_knot() }
-    :next_tangle => if mode is not :reading_help { @next_tangle() }
+    :next_tangle => if mode is not :reading_help(_) { @next_tangle() }
     :watch_answer => @watch_answer()
-    :toggle_help => if mode is not :reading_help { @mode = :reading_help }
+    :toggle_help => if mode is not :reading_help(_) { @mode = :reading_help(0) }
     :quit => @mode = if mode is :confirming_quit or @has_nothing_to_lose() {
       :finished
     } else {
@@ -180,6 +188,13 @@ pub fn App.step_answer(edit self) {
   claim @game.round == old @game.round and @game.score() == (old @game).score()
 
   if @mode is :watching(stage) and stage > 0 { @mode = :watching(stage - 1) }
+}
+
+pub fn App.scroll_help(edit self, top: Size) {
+  claim identical(@game, old @game) and @cursor == old @cursor
+  claim @mode == if old @mode is :reading_help(_) { :reading_help(top) } else { old @mode }
+
+  if @mode is :reading_help(_) { @mode = :reading_help(top) }
 }
 
 fn App.play(edit self, move: Move) {

@@ -146,3 +146,20 @@ test "at no size do up and down close the help, or change the game" (steps: List
   expect_whole(rows_in_view(player.press("")))
   expect (player.app.game.round, player.app.cursor) == before
 }
+
+test "arrows that arrive together scroll as they do one at a time, even just after a resize" {
+  var player = Player.start(1, 1, (40, 12)), reader = Player.start(1, 1, (40, 12))
+  _ = reader.press("?")
+  page = read_to_end(edit reader)
+  expect rows_in_view(player.press("?" + down.repeat(3))) == page[3..12]
+  expect rows_in_view(player.press(down.repeat(100) + up)) == page.last_items(10)[..9]
+  player.session.resize((40, 22))
+  expect rows_in_view(player.press(up)) == page.last_items(20)[..19]
+  expect rows_in_view(player.press("??")) == page[..19]
+}
+
+test "any other key leaves the help, however far it's scrolled, and does its usual job" {
+  key = each("\x1b[C", "\x1b[D", "w", "W", " ", "u", "\x08", "k", "v", "q")
+  var reader = Player.start(1, 1, (40, 12)), player = Player.start(1, 1, (40, 12))
+  expect reader.press("A?" + down + down + key) == player.press("A" + key)
+}

@@ -40,6 +40,8 @@ const dim = Style { dim: true }
 // This runs again after every key or timer, so it changes the state only inside a handler.
 pub fn show(edit app: App) {
   for (key, action) in bindings {
+    // The help takes these two for scrolling.
+    if app.mode is :reading_help(_) and key is :up | :down { continue }
     if ui.is_pressed(key) { app.act(action) }
   }
 
@@ -52,7 +54,7 @@ pub fn show(edit app: App) {
     app.step_answer()
   }
 
-  if app.mode is :reading_help { return help.show() }
+  if app.mode is :reading_help(top) { return help.show(edit app, top) }
 
   header(app)
   cursor = if app.mode is :watching(_) { none } else { some(app.cursor) }
