@@ -358,6 +358,11 @@ test "the help fits the screen, and goes away" {
   expect player.press(each("?", "\r", "n")) == start
 }
 
+test "in a small terminal, the hints for rolling and quitting aren't split" {
+  var player = Player.start(1, 1, each((60, 20), (40, 12)))
+  expect player.press(each("", "ky")).contains(each("W A S D roll", "q quit"))
+}
+
 test "it takes two presses of q to quit in the middle of a tangle" {
   var player = Player.new(scrambled(:trefoil))
   expect player.press("Wquq").contains("Knot or plain loop?") and player.session.has_quit()
