@@ -363,6 +363,17 @@ test "in a small terminal, the hints for rolling and quitting aren't split" {
   expect player.press(each("", "ky")).contains(each("W A S D roll", "q quit"))
 }
 
+test "at every width from 40 up, each key under the board is on one line with its meaning" {
+  (keys, verdict_hints) =
+    each(("", "k it's a knot!"), ("ky", "v answer, enter next"), ("kyv", "esc stop, enter next"))
+  hints = "arrows select, w s slide row, a d slide column, W A S D roll, "
+    + "space remove kink, u undo, {verdict_hints}, ? help, q quit"
+  var player = Player.start(1, 1, (each(40..=100), 12))
+  lines = player.press(keys).lines().map(line => Text(line.trim()))
+  first = lines.find_where(line => line.starts_with("arrows")) else panic("there are no hints")
+  expect lines[first..].join(", ").replace("   ", ", ") == hints
+}
+
 test "it takes two presses of q to quit in the middle of a tangle" {
   var player = Player.new(scrambled(:trefoil))
   expect player.press("Wquq").contains("Knot or plain loop?") and player.session.has_quit()
