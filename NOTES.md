@@ -28,5 +28,6 @@
 - The score can go below zero. Nothing is saved, and the level and the score are printed on the way out.
 - A grid that's too large for the terminal scrolls with the cursor. After a refusal, it scrolls to the strands in the way until the next key. If they're too far apart to fit, it shows those nearest to the cursor.
 - One `q` quits only on the first tangle since the program started, with no verdict and no move to undo. At any other time it leaves the replay or the help, and asks for a second `q`. Any other of the game's keys withdraws the question and does its usual job. Ctrl-C never asks.
+- From 40 by 12 up, a key under the board and its meaning stay on one line.
 - The help's sentences flow to the width, and its three pictures stand side by side only as far as they fit, each whole above its label. Below 40 by 12 it may be cut off, but nothing crashes.
 - The help opens at its top. At any size, the up and down arrows only scroll it, a line at a time, and the bottom line says when there's more. Esc, `?` and Enter just close it, and any other of the game's keys closes it and does its usual job. Like any key, `?` ends a replay, a question or a refusal's highlight.

@@ -33,6 +33,7 @@ const bindings: List<(Key, Action)> = [
 ]
 
 const answer_pace = 250ms
+const hint_gap = "   "
 
 const bold = Style { bold: true }
 const dim = Style { dim: true }
@@ -151,12 +152,20 @@ fn key_rows(app: App) {
   key_row(keys)
 }
 
+// Goes on to another line if it has to, but never between a key and its meaning.
 fn key_row(keys: [(Str, Str)]) {
-  var runs = List<Run>()
-  for (key, meaning) in keys {
-    if not runs.is_empty() { runs.push(Run { text: "   " }) }
-    runs += [Run { text: key, style: bold }, Run { text: " {meaning}", style: dim }]
-  }
+  ui.with_size(height: :fit, (columns, _) => {
+    var runs = List<Run>()
+    for (key, meaning) in keys {
+      width = runs.sum(run => run.text.char_count()) + "{hint_gap}{key} {meaning}".char_count()
+      if not runs.is_empty() and width > columns {
+        ui.styled_text(replace(edit runs, []), align: :center)
+      }
 
-  ui.styled_text(runs, align: :center)
+      if not runs.is_empty() { runs.push(Run { text: hint_gap }) }
+      runs += [Run { text: key, style: bold }, Run { text: " {meaning}", style: dim }]
+    }
+
+    ui.styled_text(runs, align: :center)
+  })
 }
