@@ -1,11 +1,5 @@
 # Notes
 
-## Open questions
-- **Do two runs that end in the same column count as "nested or clear"?** Here they do, since they can slide past each other. A swap is refused only when the runs interleave.
-- **Does "undo is always available" cover calling the knot?** Here it doesn't, or guessing would be free. Undo takes back moves at any time, even after the verdict, but the verdict stands. So the game asks before it takes a call.
-- **May the first tangles be learnable?** At 7 by 7 there are only about 300, every knot is a trefoil, and a player who knew the odds could get three in four right by counting the allowed swaps. Starting at 10 by 10 would end that, but make the opening harder.
-- **Should the replay of the answer scroll?** Here it shows the middle of a grid that doesn't fit, which at 80 by 24 is from level 14 on, and an arrow stops it. It could follow each move instead.
-
 ## Rules that must always hold
 1. No move that I'm allowed to make passes the cord through itself.
 2. The cord is always one closed loop, with one run in each row and column, and the vertical strand on top.
@@ -22,11 +16,14 @@
 - The first tangle is 7 by 7, and there's no last level. `--level` takes 1 to 100.
 - Half of the tangles, at random, are plain loops. The rest are knots of up to six crossings.
 - Loops and knots of one size have the same number of crossings up to 12 by 12, and about the same beyond that, so counting doesn't tell them apart.
+- Runs that share an end count as nested or clear, and may swap. A swap is refused only when the runs interleave.
+- Undo takes back moves at any time, even after the verdict, but it doesn't take back a call. So the game asks before it takes one.
 - Sliding a row or a column off the edge rolls the grid. The cursor stays with the strands that it selected, through every move and undo. If one is removed as a kink, the next line takes its place.
 - Space prefers a kink in a selected line, and then the one with the nearest corner. If there's no kink, it highlights the shorter selected run and the lines between its ends.
 - A tangle can't be skipped. The cord can still be moved after the verdict, but untying it after a wrong call isn't a win.
 - The score can go below zero. Nothing is saved, and the level and the score are printed on the way out.
 - A grid that's too large for the terminal scrolls with the cursor. After a refusal, it scrolls to the strands in the way until the next key. If they're too far apart to fit, it shows those nearest to the cursor.
+- The replay of the answer doesn't scroll. It shows the middle of a grid that doesn't fit, and an arrow stops it.
 - One `q` quits only on the first tangle since the program started, with no verdict and no move to undo. At any other time it leaves the replay or the help, and asks for a second `q`. Any other of the game's keys withdraws the question and does its usual job. Ctrl-C never asks.
 - From 40 by 12 up, a key under the board and its meaning stay on one line.
 - The help's sentences flow to the width, and its three pictures stand side by side only as far as they fit, each whole above its label. Below 40 by 12 it may be cut off, but nothing crashes.

@@ -28,6 +28,8 @@ To build it and play, in a terminal that's best at 80 by 24 or larger:
 
 A refused move shows the strands in the way as red double lines.
 
+A grid that's too large for the terminal scrolls with the cursor, but the replay of the answer shows only its middle. At 80 by 24, that's from level 15 on.
+
 A win earns 10 points for each row that the tangle began with, and 10 more for each row that you removed. A wrong call costs 10 for each row that it began with, and the next tangle is the same size.
 
 ## What's proved

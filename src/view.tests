@@ -291,6 +291,17 @@ test "the answer can be watched only after the verdict, and ends at the shape" {
   expect player.press("n") == before
 }
 
+test "at 80 by 24 the replay fits up to level 14, and after that it doesn't follow the cursor" {
+  var fitting = Player.start(14, 1)
+  _ = fitting.press("kyv")
+  Picture(fitting.look()).expect_cord(fitting.app.cord())
+
+  var middle = Player.start(15, 1), corner = Player.start(15, 1)
+  replay = middle.press("kyv")
+  expect ["╭", "╮", "╰", "╯"].sum(glyph => replay.count(glyph)) < 2 * 21
+  expect corner.press(corner.keys_to(row(0)) + corner.keys_to(column(0)) + "kyv") == replay
+}
+
 // The arrows, and then the key for the move.
 fn Player.keys_for(self, move: Move) -> Text {
   match move {
