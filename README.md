@@ -8,7 +8,7 @@ Is this tangle a true knot, or just a loop in disguise? Slide its strands around
     ╰───│───────╯   │
     ·   ╰───────────╯
 
-To build it and play, in a terminal that's best at 80 by 24 or larger:
+To build it and play, in a terminal that's at least 40 by 12, and best at 80 by 24 or larger:
 
     stet build
     tmp/main
@@ -24,7 +24,8 @@ To build it and play, in a terminal that's best at 80 by 24 or larger:
 | `u` or Backspace | Undo a move |
 | `k`, then `y` | Call it a knot |
 | `v`, Enter | After the verdict, watch the answer or go on to the next tangle |
-| `?`, `q` | Help, quit |
+| `?` | Help, which the up and down arrows scroll |
+| `q` | Quit. If there's anything to lose, press it twice |
 
 A refused move shows the strands in the way as red double lines.
 
@@ -46,6 +47,8 @@ These hold for grids of every size.
 - A tangle is settled only by reaching the square, which wins, or by a confirmed call, which wins exactly when it's a knot. A confirmed call always settles it. The first verdict stands, and the answer can't be replayed before it.
 - A win earns points, and a wrong call costs some. Nothing that you do after the verdict changes them, and going on to the next tangle keeps the score.
 - Each win raises the level by one, and the next tangle has at least six more rows than its level.
+- **Quitting once never loses a move, a verdict, a level or a score.** It ends the game only on the first tangle, with no verdict and no move to undo. At any other time it asks, quitting again ends the game, and any other action withdraws the question.
+- Opening the help, scrolling it and going back change nothing in the game, and don't move the cursor. It opens at its top.
 
 The proofs stop at the game's state, and don't reach the keys or the screen, apart from the arithmetic that scrolls to a strand in the way. They also don't rule out a crash, or show that dealing a tangle ends.
 
@@ -54,6 +57,8 @@ The proofs stop at the game's state, and don't reach the keys or the screen, apa
 - That the screen keeps the answer secret until the verdict. Two players get the same tangle with different answers, and every cell of their screens has to match.
 - The picture, with the vertical strand on top, and the highlights and their colors, which the tests read back off the screen.
 - That each key does its job, and that the keys can make the moves that solve a loop. That Space takes the nearest kink, and that the cursor stays with its strands.
+- That the question before quitting is shown, and that the up and down arrows only scroll the help, at any size.
+- That every word and picture of the help can be read from 40 by 12 up, and that each key under the board is on one line with its meaning. The tests read them back at every width from 40 to 100, and the help at other heights and at random sizes too.
 - That you never need undo to solve a loop, on random grids of up to 9 by 9. Beyond that, it rests on Dynnikov's theorem (2006), that these moves shrink any plain loop from any position.
 - The exact points, each tangle's exact size, the options, that games without `--seed` differ, and that loops and knots come about equally often.
 

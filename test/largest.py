@@ -25,6 +25,8 @@ try:
     wait_for("106×106")
     os.write(terminal, b"wasdWASD " * 10 + b"u" * 90 + b"ky")
     wait_for("1060 points")
+    os.write(terminal, b"?" + b"\x1b[B" * 50)
+    wait_for("a knot gets stuck.")
     os.write(terminal, b"qq")
     wait_for("Level 100, score ")
     assert game.wait(30) == 0
