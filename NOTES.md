@@ -8,9 +8,12 @@
 5. A refused move changes nothing, and shows me the strands in the way.
 6. Undo always takes back my last move, all the way to the start.
 7. I win only by reaching the square or by rightly calling a knot, and a tangle scores only once.
-8. Until the verdict, nothing on the screen depends on the answer, except the tangle itself.
+8. Until the verdict, nothing on the screen depends on the answer, except the tangle itself. A hint depends only on the cord as it's drawn.
 9. One press of `q` never loses a move, a verdict, a level or a score.
 10. From 40 by 12 up, I can read all of the help, and reading it changes nothing in my game.
+11. A hint is true. Its key is never refused, following it brings a kink exactly one move nearer, and only a real knot is ever called a dead end.
+12. Up to 16 by 16, following the hints unties any plain loop, from any position.
+13. Asking for a hint never changes my cord or what undo will do, and never raises my score.
 
 ## Other rules
 - The first tangle is 7 by 7, and there's no last level. `--level` takes 1 to 100.
@@ -28,3 +31,9 @@
 - From 40 by 12 up, a key under the board and its meaning stay on one line.
 - The help's sentences flow to the width, and its three pictures stand side by side only as far as they fit, each whole above its label. Below 40 by 12 it may be cut off, but nothing crashes.
 - The help opens at its top. At any size, the up and down arrows only scroll it, a line at a time, and the bottom line says when there's more. Esc, `?` and Enter just close it, and any other of the game's keys closes it and does its usual job. Like any key, `?` ends a replay, a question or a refusal's highlight.
+- A hint comes within a second. It gives the first move of a shortest way to a kink, or a kink to remove, or says that the cord is a dead end or the square. Beyond 16 by 16 it may say "No hint found.", and never says "Dead end".
+- A hint for a move or a kink sets both the selected row and the selected column. The others leave the cursor alone. If I keep following the hints, the same run stays marked until it's the kink.
+- A hint's words and mark last until the next of the game's keys. A grid that's too large scrolls to show the marked run too, but the cursor comes first if they don't both fit.
+- Cords that are drawn the same are the same cord, however I reached them, so they get the same hint and I pay for it once.
+- Undo doesn't take back a hint or refund it, and a dead end doesn't settle the tangle. A hint that I've paid for doesn't make `q` ask.
+- From 40 columns up, the header keeps the level, the score and the hints' total whole. The title gives way first, and then the size. The total is all that I've been charged in this tangle, even where the least that a win pays, or a wrong call, leaves some of it unpaid.
