@@ -33,7 +33,9 @@ const bindings: List<(Key, Action)> = [
 ]
 
 const answer_pace = 250ms
-const hint_gap = "   "
+const title = " Knot or Plain Loop"
+const header_gap = 2
+const key_gap = "   "
 
 const bold = Style { bold: true }
 const dim = Style { dim: true }
@@ -65,14 +67,27 @@ pub fn show(edit app: App) {
   key_rows(app)
 }
 
+// The level and the score stay whole. If there's too little room, the title goes, and then the
+// size.
 fn header(app: App) {
   size = app.cord_on_show().size()
   crossings = app.cord_on_show().crossing_count().with_noun("crossing", "crossings")
-  ui.row(gap: 2, () => {
-    ui.label(" Knot or Plain Loop", style: bold)
-    ui.label("{size}×{size}, {crossings}", style: dim, align: :center, width: :fill)
-    ui.label("Level {app.game.level}   Score {app.game.score()} ", style: bold)
+  measures = "{size}×{size}, {crossings}"
+  ui.with_size(height: :fixed(1), (columns, _) => {
+    scores = tally(app, columns)
+    room = columns - scores.size - header_gap - measures.char_count()
+    ui.row(gap: header_gap, () => {
+      if room >= title.size + header_gap { ui.label(title, style: bold) }
+      if room >= 0 { ui.label(measures, style: dim, align: :center, width: :fill) }
+      ui.label(scores, style: bold, align: :right, width: if room >= 0 { :auto } else { :fill })
+    })
   })
+}
+
+fn tally(app: App, columns: Int) -> Text {
+  parts = ["Level {app.game.level}", "Score {app.game.score()}"]
+  spaced = parts.join("   ") + " "
+  if spaced.size <= columns { spaced } else { parts.join(" ") }
 }
 
 fn status(app: App) -> Run {
@@ -157,12 +172,12 @@ fn key_row(keys: [(Str, Str)]) {
   ui.with_size(height: :fit, (columns, _) => {
     var runs = List<Run>()
     for (key, meaning) in keys {
-      width = runs.sum(run => run.text.char_count()) + "{hint_gap}{key} {meaning}".char_count()
+      width = runs.sum(run => run.text.char_count()) + "{key_gap}{key} {meaning}".char_count()
       if not runs.is_empty() and width > columns {
         ui.styled_text(replace(edit runs, []), align: :center)
       }
 
-      if not runs.is_empty() { runs.push(Run { text: hint_gap }) }
+      if not runs.is_empty() { runs.push(Run { text: key_gap }) }
       runs += [Run { text: key, style: bold }, Run { text: " {meaning}", style: dim }]
     }
 

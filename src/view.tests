@@ -57,6 +57,17 @@ test "the screen shows the tangle, the level and the keys" {
   expect player.press("").contains(each("5×5, 3 crossings", "Level 1   Score 0", "u undo", "╭──"))
 }
 
+test "from 40 columns up the level and the score are whole, and the title and size give way" {
+  columns = each(40..=80)
+  var player = Player.start(1, 1, (columns, 12))
+  header = player.press("ky").lines()[0].trim().split_text("  ").list().map(part => part.trim())
+  var parts: List<Text> = ["Level 1", "Score {player.app.game.score()}"]
+  width = "7×7, 8 crossings  {parts.join("   ")} ".char_count()
+  if columns >= width { parts.insert(0, "7×7, 8 crossings") }
+  if columns >= width + 21 { parts.insert(0, "Knot or Plain Loop") }
+  expect header.filter(part => not part.is_empty()).join("|") == parts.join("|")
+}
+
 test "the arrows select a row and a column, and wrap around" {
   var player = Player.new(Puzzle.new(:trefoil))
   _ = player.press(up + right)
@@ -369,7 +380,7 @@ test "the help fits the screen, and goes away" {
   expect player.press(each("?", "\r", "n")) == start
 }
 
-test "in a small terminal, the hints for rolling and quitting aren't split" {
+test "in a small terminal, the keys for rolling and quitting aren't split" {
   var player = Player.start(1, 1, each((60, 20), (40, 12)))
   expect player.press(each("", "ky")).contains(each("W A S D roll", "q quit"))
 }
