@@ -1,0 +1,125 @@
+import random
+import ./samples { any_grid, column, grid_of, row, trefoil }
+import ./scramble
+import ./shape { Shape }
+
+// Every swap and roll that's allowed.
+pub fn shifts(cord: Grid) -> List<Move> {
+  var moves = List<Move>()
+  for axis in Axis.all {
+    moves += [:roll(axis, :back), :roll(axis, :on)]
+    for place in 0..cord.size() { moves.push(:swap(Line { axis, place })) }
+  }
+
+  moves.filter(move => cord.allows(move))
+}
+
+// The slow model: how many moves away a kink is, found by making every move from every cord.
+pub fn distance_to_kink(start: Grid) -> Int? {
+  var seen = Set.of([start]), cords: List<Grid> = [start], distance = 0
+  while not cords.is_empty() {
+    if cords.any(cord => not cord.kinks().is_empty()) { return distance }
+    var further = List<Grid>()
+    for cord in cords {
+      for move in shifts(cord) {
+        next = cord.after(move)
+        if seen.add(next) { further.push(next) }
+      }
+    }
+
+    cords = further
+    distance += 1
+  }
+
+  none
+}
+
+// Expects allowed moves that end at a kink, and the rest of the same moves from each cord on the
+// way.
+fn expect_way(start: Grid, moves: [Move]) {
+  var cord = copy start
+  for done, move in moves {
+    expect cord.allows(move)
+    cord = cord.after(move)
+    expect shortest_way(cord) == :way(moves[done + 1..])
+  }
+
+  expect not cord.kinks().is_empty()
+}
+
+fn expect_shortest(cord: Grid) {
+  finding = shortest_way(cord)
+  if distance_to_kink(cord) is some(distance) {
+    :way(moves) = finding else panic("a kink is {distance} moves away")
+    expect moves.size == distance
+    expect_way(cord, moves)
+  } else {
+    expect finding == :dead_end
+  }
+}
+
+fn length_of_way(cord: Grid) -> Int {
+  if shortest_way(cord) is :way(moves) { moves.size } else { 0 }
+}
+
+// Plays badly on purpose, by making random moves that take the kink no nearer.
+pub fn wandered(start: Grid, tries: Int, seed: u64) -> Grid {
+  var cord = copy start, rng = random.new(seed), length = length_of_way(start)
+  for _ in 0..tries {
+    next = cord.after(rng.choice(shifts(cord)) else panic("a roll is always allowed"))
+    next_length = length_of_way(next)
+    if next_length >= length { (cord, length) = (next, next_length) }
+  }
+
+  cord
+}
+
+test "a cord with a kink needs no moves" {
+  expect shortest_way(grid_of([0, 1, 2], [0, 1, 2])) == :way([])
+}
+
+test "a run from edge to edge is one roll from being a kink" {
+  // Every other run of this torus knot is at least three steps long, so no swap makes a kink.
+  places: List<Size> = List.filled_by(11, index => 5 * index % 11)
+  var cord = grid_of(places, places).with_kink(row(3), 0, :on).after(:roll(:column, :back))
+  expect cord.kinks().is_empty() and cord.run(row(3)).length() == 11
+  expect shortest_way(cord) == :way([:roll(:column, :back)])
+}
+
+test "each knot's smallest grid is a dead end" {
+  expect shortest_way(each(Shape.all.filter(shape => shape.is_knot())).grid()) == :dead_end
+}
+
+test "on any small grid the way is a shortest one, and there's none only at a dead end" (
+  seed: u64,
+) {
+  for size in 3..=9 {
+    var cord = any_grid(size, seed)
+    while cord.size() > smallest_size {
+      expect_shortest(cord)
+      cord = cord.after(:remove_kink(cord.kinks().first() else break))
+    }
+  }
+}
+
+type DealtSize = Size where 7 <= it <= 10
+
+test "the way is a shortest one after bad play too" (size: DealtSize, shape: Shape, seed: u64) {
+  var rng = random.new(seed)
+  expect_shortest(wandered(scramble.scramble(shape, size, edit rng).tangle(), 40, seed))
+}
+
+test "only beyond 16 by 16 does the search give up" {
+  var rng = random.new(1)
+  size = each(16, 17)
+  cord = scramble.scramble(:plain_loop, size, edit rng).tangle()
+  expect shortest_way(cord) is :way(_)
+  expect (shortest_way(cord, max_steps: 0) is :gave_up) == (size == 17)
+}
+
+// No two lines of this torus knot may swap, however it's rolled.
+test "beyond 16 by 16, even a true dead end isn't called one" {
+  places: List<Size> = List.filled_by(17, index => 2 * index % 17)
+  expect distance_to_kink(grid_of(places, places)) is none
+  expect shortest_way(grid_of(places, places), max_steps: 100_000) == :gave_up
+}
