@@ -11,9 +11,9 @@ import ./strands { Strand, Strands }
 // Up to this size, the search never gives up.
 pub const largest_sure_size = 16
 
-// Beyond that size it gives up after this many steps, which take about a quarter of a second. It
+// Beyond that size it gives up after this many steps, which take about a fifth of a second. It
 // doesn't go by the clock, so that the same cord always gets the same answer.
-const patience = 20_000_000
+const patience = 10_000_000
 
 pub type Finding = way(List<Move>) | dead_end | gave_up
 
@@ -146,12 +146,70 @@ fn covered_after(strands: Strands, first: Strand, covered: [Bool]) -> List<Bool>
   still
 }
 
+// The rest of this file rules out runs that are too far from being kinks. Each test may say yes in
+// doubt, but a wrong no would lose a shortest way.
+
+// How many hooks deep to look for what's in the way. Looking deeper costs more than it saves.
+const foresight = 2
+
 // The first strand from `from` on whose run might become a kink within `moves`.
-fn Search.first_hopeful_run(self, from: Strand, moves: Int) -> Strand? {
+fn Search.first_hopeful_run(edit self, from: Strand, moves: Int) -> Strand? {
   for strand in from..@strands.links.size {
     [one, other] = @strands.links[strand].ends
-    if min(@strands.gap(one, other), @strands.gap(other, one)) <= moves { return strand }
+    if @might_meet(one, other, moves, foresight) { return strand }
   }
 
   none
+}
+
+// Whether two strands might be side by side within `moves`, whichever way around they come
+// together.
+fn Search.might_meet(edit self, one: Strand, other: Strand, moves: Int, depth: Int) -> Bool {
+  @might_close_gap(one, other, moves, depth) or @might_close_gap(other, one, moves, depth)
+}
+
+// Each strand in the gap has to leave it by passing one of its sides. So it can't be closed if a
+// chain of strands that stay hooked leads from one side to the other.
+fn Search.might_close_gap(edit self, from: Strand, to: Strand, moves: Int, depth: Int) -> Bool {
+  gap = @strands.gap(from, to)
+  if gap > moves { return false }
+
+  var chained: List<Strand> = [from], strand = @strands.links[from].after
+  while strand != to {
+    if chained.any(link => @stay_hooked(link, strand, moves - 1, moves - gap, depth)) {
+      if @stay_hooked(strand, to, moves - 1, moves - gap, depth) { return false }
+      chained.push(strand)
+    }
+
+    strand = @strands.links[strand].after
+  }
+
+  true
+}
+
+// Whether two strands are sure to stay hooked through `moves` moves, if no more than `moves_across`
+// of those move the lines across them. To unhook them, an end of one has to swap with the other's.
+fn Search.stay_hooked(
+  edit self,
+  one: Strand,
+  other: Strand,
+  moves: Int,
+  moves_across: Int,
+  depth: Int,
+) -> Bool {
+  @steps += 1
+  if not @strands.are_hooked(one, other) { return false }
+
+  (my_ends, their_ends) = (@strands.links[one].ends, @strands.links[other].ends)
+  for mine in my_ends {
+    for theirs in their_ends {
+      gap = min(@strands.gap(mine, theirs), @strands.gap(theirs, mine))
+      if gap >= moves_across { continue }
+      if depth == 0 { return false }
+      if @stay_hooked(mine, theirs, moves - 1, moves - 1 - gap, depth - 1) { continue }
+      if @might_meet(mine, theirs, moves - 1, depth - 1) { return false }
+    }
+  }
+
+  true
 }
