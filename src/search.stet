@@ -9,7 +9,7 @@ import ./grid { Axis, Grid, Line, Move, Way, smallest_size }
 import ./strands { Strand, Strands }
 
 // Up to this size, the search never gives up.
-pub const largest_sure_size = 16
+const largest_sure_size = 16
 
 // Beyond that size it gives up after this many steps, which take about a fifth of a second. It
 // doesn't go by the clock, so that the same cord always gets the same answer.
