@@ -1,6 +1,7 @@
 // The state of the interface, and what the player can do to it. It knows nothing about keys.
 import ./game { Game }
 import ./grid { Axis, Grid, Line, Move, Spot, Way, smallest_size }
+import ./hint { Hint, hint_for }
 import ./round { Round }
 
 pub type Action =
@@ -9,6 +10,7 @@ pub type Action =
   | roll(Axis, Way)
   | remove_kink
   | undo
+  | ask_for_hint
   | ask_to_call
   | confirm_call
   | next_tangle
@@ -17,8 +19,8 @@ pub type Action =
   | quit
   | dismiss
 
-// Why the last action did nothing.
-pub type Notice = refused(Move) | already_square | nothing_to_undo | not_settled
+// Why the last action did nothing, or the hint that it asked for.
+pub type Notice = refused(Move) | already_square | nothing_to_undo | not_settled | hint(Hint)
 
 // A mode other than `playing` lasts only until the next action, so every key works in each of them.
 pub type Mode =
@@ -86,6 +88,29 @@ pub fn App.act(edit self, action: Action) {
     }
   }
 
+  // **A hint depends only on the cord, and changes neither the cord, what undo will do, the verdict
+  // nor the score.** It ends the help, a replay or a question.
+  claim if action is :ask_for_hint {
+    @notice == some(:hint(hint_for(was.cord())))
+      and @mode is :playing
+      and @game.round.stages == was.stages
+      and @game.round.moves == was.moves
+      and @game.round.outcome == was.outcome
+      and @game.score() == (old @game).score()
+  }
+
+  claim if action is not :ask_for_hint { @notice is not some(:hint(_)) }
+
+  // **What a hint says to do is never refused,** from where it leaves the cursor.
+  claim if @notice is some(:hint(:lead(lead))) {
+    @cord().allows(lead.move)
+      and if lead.move is :swap(line) { @cord().slide(@cursor.line(line.axis), :on) == lead.move }
+  }
+
+  claim if @notice is some(:hint(:kink(line))) {
+    @cord().allows(:remove_kink(line)) and @cursor.line(line.axis) == line
+  }
+
   // The verdict comes only from reaching the square, or from a call that was asked for first.
   claim if was.outcome is :open {
     match @game.round.outcome {
@@ -141,6 +166,7 @@ pub fn App.act(edit self, action: Action) {
     :roll(axis, way) => @play(:roll(axis, way))
     :remove_kink => @remove_kink()
     :undo => @undo()
+    :ask_for_hint => @give_hint()
     :ask_to_call => if @game.round.outcome is :open { @mode = :confirming_call }
     :confirm_call => if mode is :confirming_call { @game.round.call_knot() }
     :next_tangle => if mode is not :reading_help(_) { @next_tangle() }
@@ -221,6 +247,12 @@ fn App.undo(edit self) {
   } else {
     @notice = :nothing_to_undo
   }
+}
+
+fn App.give_hint(edit self) {
+  hint = hint_for(@cord())
+  @cursor = hint.cursor(@cord()) else @cursor
+  @notice = :hint(hint)
 }
 
 // The kink that's nearest to the cursor. If there's none, the shorter of the two selected runs.

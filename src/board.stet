@@ -17,6 +17,7 @@ type Pen { weight: Weight, style: Style }
 
 pub const cursor_style = Style { color: :numbered(214), bold: true }
 pub const kink_style = Style { color: :numbered(40), bold: true }
+pub const hint_style = Style { color: :numbered(51), bold: true }
 pub const blocked_style = Style { color: :numbered(196), bold: true }
 
 // The cord shades from blue to violet and back along its length, which helps the eye to follow it.

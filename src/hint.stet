@@ -33,15 +33,19 @@ pub fn hint_for(cord: Grid) -> Hint {
 fn lead_along(start: Grid, moves: [Move]) -> Lead {
   require not moves.is_empty()
 
-  var cord = copy start
+  var stages: List<Grid> = [start]
   for done, move in moves {
-    invariant done > 0 or cord == start
+    invariant stages.size == done + 1 and stages[0] == start
     invariant done == 0 or (start.allows(moves[0]) and moves[0] is not :remove_kink(_))
 
-    if move is :remove_kink(_) or not cord.allows(move) { panic("a way has only allowed shifts") }
-    cord = cord.after(move)
+    if move is :remove_kink(_) or not stages[done].allows(move) {
+      panic("a way has only allowed swaps and rolls")
+    }
+
+    stages.push(stages[done].after(move))
   }
 
+  cord = stages[moves.size]
   kink = cord.kinks().first() else panic("a way ends at a kink")
   place = start.order(kink.axis).places[cord.order(kink.axis).index_of(kink.place)]
   Lead { move: moves[0], distance: moves.size, future_kink: Line { axis: kink.axis, place } }

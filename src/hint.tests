@@ -1,9 +1,12 @@
 import random
 import ./alexander { fingerprint }
-import ./samples { any_grid, grid_of, row, trefoil }
+import ./grid { Move }
+import ./puzzle { starting_from }
+import ./samples { any_grid, column, grid_of, row, trefoil }
 import ./scramble { scramble }
 import ./search { distance_to_kink, wandered }
 import ./shape { Shape }
+import ./view { Player, down, left, right }
 
 test "a kink, a dead end and the square each have their own answer" {
   expect hint_for(trefoil().with_kink(row(0), 3, :on)) == :kink(row(0))
@@ -79,4 +82,138 @@ test "cords that are drawn alike get the same hint" {
   other = retraced(cord, each(1, 4, 9), each(false, true))
   expect other != cord and every place in 0..10 { other.run(row(place)) == cord.run(row(place)) }
   expect hint_for(other) == hint_for(cord)
+}
+
+// The rest of these tests press h, and read the hint off the screen as a player would.
+
+// The words on the screen, however they're broken into lines.
+fn words_of(screen: Str) -> Text { screen.words().list().join(" ") }
+
+// The key that the hint on this screen says to press.
+fn named_key(screen: Str) -> Text? {
+  name = try words_of(try screen.cut_text("Hint: press ").1).words().first()
+  if name == "space" { " " } else { name }
+}
+
+fn press_named_key(edit player: Player) -> Text {
+  player.press(named_key(player.press("")) else panic("no key is named"))
+}
+
+// Presses h and the key that it names, until it names none. Each key has to do as it was said to.
+fn follow_hints(edit player: Player) -> Text {
+  loop {
+    before = player.app.game.round.moves
+    screen = words_of(player.press("h"))
+    expect player.app.game.round.moves == before
+    key = named_key(screen) else return screen
+    cursor = player.app.cursor
+    (meaning, move) = match key {
+      "s" => ("slide this row down", Move.swap(cursor.line(:row)))
+      "d" => ("slide this column right", Move.swap(cursor.line(:column)))
+      "W" => ("roll the grid up", Move.roll(:row, :back))
+      "S" => ("roll the grid down", Move.roll(:row, :on))
+      "A" => ("roll the grid left", Move.roll(:column, :back))
+      "D" => ("roll the grid right", Move.roll(:column, :on))
+      else => ("remove this kink", Move.remove_kink(player.app.cord().kinks()[0]))
+    }
+
+    expect screen.contains("to {meaning}.")
+    if move is :remove_kink(line) { expect cursor.line(line.axis) == line }
+    _ = player.press(key)
+    expect player.app.game.round.moves == before + [move]
+  }
+}
+
+test "a hint names a key and selects its line, makes no move, and ignores the cursor" {
+  var player = Player.start(1, 4)
+  hint = player.press("h")
+  expect hint.contains("Hint: press s to slide this row down. A kink is 1 move away.")
+  expect player.app.cursor.row == 1
+  expect player.press("u").contains("There are no moves to undo.")
+  expect player.press(each(left, down + down + right) + "h") == hint
+}
+
+test "after a hint's key, the next says to press space, and undo brings the first one back" {
+  var player = Player.start(1, 4)
+  first = player.press("h")
+  expect not press_named_key(edit player).contains("Hint:")
+  expect player.press("h").contains("Hint: press space to remove this kink.")
+  expect player.press("uh") == first
+}
+
+test "each hint on a longer way is one move nearer" {
+  var player = Player.start(3, 12)
+  expect player.press("h")
+    .contains("Hint: press d to slide this column right. A kink is 2 moves away.")
+  _ = press_named_key(edit player)
+  expect player.press("h").contains("A kink is 1 move away.")
+  _ = press_named_key(edit player)
+  expect player.app.game.round.moves == [:swap(column(4)), :swap(row(4))]
+}
+
+test "the keys that hints name take a dealt loop to the square, and a knot to a dead end" {
+  var player = Player.start(each(1, 4, 10), u64(each(7..=12)), each((80, 24), (40, 12)))
+  if player.app.game.round.puzzle.shape.is_knot() {
+    expect follow_hints(edit player).contains("Dead end: no kink can be reached from here.")
+    expect player.press("\r").contains("Untie this one first")
+  } else {
+    expect follow_hints(edit player).contains("The square is as small as it gets.")
+    expect player.app.game.round.outcome == :untied
+  }
+}
+
+// The same cord with its rows as columns.
+fn transposed(cord: Grid) -> Grid {
+  grid_of(cord.rows.places, cord.columns.places[1..] + cord.columns.places[..1])
+}
+
+// Every cord that rolls lead to from this one.
+fn rolls_of(start: Grid) -> List<Grid> {
+  var cords = List<Grid>(), cord = copy start
+  for at in 0..start.size() * start.size() {
+    cord = cord.after(:roll(if at % start.size() == 0 { :row } else { :column }, :on))
+    cords.push(cord)
+  }
+
+  cords
+}
+
+test "a hint names each of the rolls, where that's the shortest way" {
+  var keys = Set<Text>()
+  for seed in 0..200 {
+    if keys.size == 4 { break }
+    var rng = random.new(u64(seed))
+    start = wandered(scramble(:plain_loop, 10, edit rng).tangle(), 200, 1)
+    for cord in rolls_of(start) + rolls_of(transposed(start)) {
+      if hint_for(cord) is not :lead(Lead { move: :roll(_, _), .. }) { continue }
+      var player = Player.new(starting_from(cord))
+      if keys.add(named_key(player.press("h")) else panic("no key is named")) {
+        expect follow_hints(edit player).contains("The square is as small as it gets.")
+      }
+    }
+  }
+
+  expect keys == Set.of(["W", "S", "A", "D"])
+}
+
+test "a large grid where the search gives up gets no hint, and keeps its cursor" {
+  set_time_limit(120s)
+  places: List<Size> = List.filled_by(17, index => 2 * index % 17)
+  var player = Player.new(starting_from(grid_of(places, places)))
+  cursor = player.app.cursor
+  expect player.press("h").contains("No hint found.") and player.app.cursor == cursor
+}
+
+test "h ends the help, a replay or a question, and then gives its hint" {
+  (opening, interruption) = each(("W", "?"), ("W", "k"), ("W", "q"), ("Wky", "v"))
+  var player = Player.start(1, 4), interrupted = Player.start(1, 4)
+  expect interrupted.press(opening + interruption + "h") == player.press(opening + "h")
+  expect interrupted.press("y") == player.press("y")
+}
+
+test "a hint stays until the next key, however long that takes" {
+  var player = Player.start(1, 4)
+  hint = player.press("h")
+  player.session.advance(1h)
+  expect player.press("") == hint and not player.press(each("n", left, "k")).contains("Hint:")
 }

@@ -8,6 +8,13 @@ pub fn with_answer_of(puzzle: Puzzle, other: Puzzle) -> Puzzle {
   changed
 }
 
+// A puzzle that starts from any cord at all, for tests that never get to its answer.
+pub fn starting_from(take cord: Grid) -> Puzzle {
+  var puzzle = Puzzle.new(:plain_loop)
+  puzzle.stages[0] = cord
+  puzzle
+}
+
 test "a twist that would pass the cord through itself is refused" {
   var puzzle = Puzzle.new(:trefoil)
   expect not puzzle.twist(:swap(row(0))) and not puzzle.twist(:add_kink(row(6), 0, :on))

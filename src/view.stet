@@ -3,6 +3,7 @@ import extra/term_ui as ui
 import extra/tui { Key, Run, Style }
 import ./app { Action, App, Notice }
 import ./board
+import ./grid { Move }
 import ./help
 import ./round { Round }
 
@@ -22,6 +23,7 @@ const bindings: List<(Key, Action)> = [
   (:char(' '), :remove_kink),
   (:char('u'), :undo),
   (:backspace, :undo),
+  (:char('h'), :ask_for_hint),
   (:char('k'), :ask_to_call),
   (:char('y'), :confirm_call),
   (:char('n'), :dismiss),
@@ -92,7 +94,8 @@ fn tally(app: App, columns: Int) -> Text {
 
 fn status(app: App) -> Run {
   if app.notice is some(notice) {
-    return Run { text: explain(notice), style: board.blocked_style }
+    style = if notice is :hint(_) { board.hint_style } else { board.blocked_style }
+    return Run { text: explain(notice), style }
   }
 
   if app.mode is :confirming_quit {
@@ -142,9 +145,30 @@ fn explain(notice: Notice) -> Text {
     :refused(:swap(line)) =>
       "Blocked: those {line.axis.name}s overlap, and neither is inside the other."
     :refused(_) => "There's no kink to remove. A kink is a run that's just one step long."
-    :already_square => "The square is as small as it gets. Press Enter for the next."
+    :already_square | :hint(:square) =>
+      "The square is as small as it gets. Press Enter for the next."
     :nothing_to_undo => "There are no moves to undo."
     :not_settled => "Untie this one first, or call it a knot."
+    :hint(:lead(lead)) => {
+      distance = lead.distance.with_noun("move", "moves")
+      "Hint: press {how_to_make(lead.move)}. A kink is {distance} away."
+    }
+    :hint(:kink(line)) => "Hint: press {how_to_make(:remove_kink(line))}."
+    :hint(:dead_end) => "Dead end: no kink can be reached from here."
+    :hint(:not_found) => "No hint found."
+  }
+}
+
+// A hint leaves the cursor on the first line of a swap.
+fn how_to_make(move: Move) -> Str {
+  match move {
+    :swap(line) if line.axis is :row => "s to slide this row down"
+    :swap(_) => "d to slide this column right"
+    :roll(:row, :back) => "W to roll the grid up"
+    :roll(:row, :on) => "S to roll the grid down"
+    :roll(:column, :back) => "A to roll the grid left"
+    :roll(:column, :on) => "D to roll the grid right"
+    :remove_kink(_) => "space to remove this kink"
   }
 }
 
@@ -155,7 +179,7 @@ fn key_rows(app: App) {
     ("a d", "slide column"),
     ("W A S D", "roll"),
   ])
-  var keys: List<(Str, Str)> = [("space", "remove kink"), ("u", "undo")]
+  var keys: List<(Str, Str)> = [("space", "remove kink"), ("u", "undo"), ("h", "hint")]
   if app.game.round.outcome is :open {
     keys.push(("k", "it's a knot!"))
   } else {

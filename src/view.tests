@@ -14,12 +14,12 @@ import ./shape { Shape }
 
 pub const up = "\x1b[A"
 pub const down = "\x1b[B"
-const right = "\x1b[C"
-const left = "\x1b[D"
+pub const right = "\x1b[C"
+pub const left = "\x1b[D"
 
 pub data Player { app: App, session: ui.Session }
 
-fn Player.new(take puzzle: Puzzle, size: (Int, Int) = (80, 24)) -> Player {
+pub fn Player.new(take puzzle: Puzzle, size: (Int, Int) = (80, 24)) -> Player {
   var game = Game.new(1, 1)
   game.round = Round.new(puzzle)
   Player { app: App.new(game), session: ui.Session.new(size) }
@@ -30,7 +30,7 @@ pub fn Player.start(level: Level, seed: u64, size: (Int, Int) = (80, 24)) -> Pla
   Player { app: App.new(Game.new(level, seed)), session: ui.Session.new(size) }
 }
 
-fn Player.look(edit self) -> Frame {
+pub fn Player.look(edit self) -> Frame {
   @session.render((edit provider) => with ui.View = edit provider { show(edit @app) })
 }
 
@@ -40,7 +40,7 @@ pub fn Player.press(edit self, keys: Str) -> Text {
   @look().text()
 }
 
-fn Player.press_key(edit self, key: Key) -> Frame {
+pub fn Player.press_key(edit self, key: Key) -> Frame {
   @session.send_event(:key(key, :plain))
   @look()
 }
@@ -314,7 +314,7 @@ test "at 80 by 24 the replay fits up to level 14, and after that it doesn't foll
 }
 
 // The arrows, and then the key for the move.
-fn Player.keys_for(self, move: Move) -> Text {
+pub fn Player.keys_for(self, move: Move) -> Text {
   match move {
     :roll(:row, way) => if way is :back { "W" } else { "S" }
     :roll(:column, way) => if way is :back { "A" } else { "D" }
@@ -389,7 +389,7 @@ test "at every width from 40 up, each key under the board is on one line with it
   (keys, verdict_hints) =
     each(("", "k it's a knot!"), ("ky", "v answer, enter next"), ("kyv", "esc stop, enter next"))
   hints = "arrows select, w s slide row, a d slide column, W A S D roll, "
-    + "space remove kink, u undo, {verdict_hints}, ? help, q quit"
+    + "space remove kink, u undo, h hint, {verdict_hints}, ? help, q quit"
   var player = Player.start(1, 1, (each(40..=100), 12))
   lines = player.press(keys).lines().map(line => Text(line.trim()))
   first = lines.find_where(line => line.starts_with("arrows")) else panic("there are no hints")
