@@ -57,6 +57,10 @@ pub fn App.in_the_way(self) -> List<Line> {
   if @notice is some(:refused(move)) { @cord().in_the_way(move) } else { [] }
 }
 
+pub fn App.future_kink(self) -> Line? {
+  if @notice is some(:hint(:lead(lead))) { lead.future_kink } else { none }
+}
+
 pub fn App.act(edit self, action: Action) {
   spec was = old @game.round
 

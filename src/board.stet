@@ -1,16 +1,18 @@
 // Draws the cord, as large as it will fit.
 import extra/tui { Frame, Style }
-import ./grid { Axis, Grid, Line, Spot }
+import ./grid { Axis, Grid, Line, Run, Spot }
 
 // What to pick out on the cord.
-pub data Marks { cursor: Spot? = none, in_the_way: List<Line> = [] }
+pub data Marks { cursor: Spot? = none, in_the_way: List<Line> = [], future_kink: Line? = none }
 
 // Each has its own lines, so that they differ without color too. At a corner, the later one wins.
 // The corners are top left, top right, bottom left and bottom right.
-table Weight | horizontal: Str | vertical: Str | corners: [Str; 4] {
-  plain      | "─"             | "│"           | ["╭", "╮", "╰", "╯"]
-  selected   | "━"             | "┃"           | ["┏", "┓", "┗", "┛"]
-  blocked    | "═"             | "║"           | ["╔", "╗", "╚", "╝"]
+table Weight          | horizontal: Str | vertical: Str | corners: [Str; 4] {
+  plain               | "─"             | "│"           | ["╭", "╮", "╰", "╯"]
+  selected            | "━"             | "┃"           | ["┏", "┓", "┗", "┛"]
+  marked              | "┄"             | "┆"           | ["╭", "╮", "╰", "╯"]
+  selected_and_marked | "┅"             | "┇"           | ["┏", "┓", "┗", "┛"]
+  blocked             | "═"             | "║"           | ["╔", "╗", "╚", "╝"]
 }
 
 type Pen { weight: Weight, style: Style }
@@ -19,6 +21,9 @@ pub const cursor_style = Style { color: :numbered(214), bold: true }
 pub const kink_style = Style { color: :numbered(40), bold: true }
 pub const hint_style = Style { color: :numbered(51), bold: true }
 pub const blocked_style = Style { color: :numbered(196), bold: true }
+
+// Dashes alone are easy to miss on a short run.
+const marked_style = Style { ..hint_style, reverse: true }
 
 // The cord shades from blue to violet and back along its length, which helps the eye to follow it.
 const shades: [u8] = [38, 39, 33, 69, 105, 141, 177, 135, 99, 63, 27, 32]
@@ -49,19 +54,22 @@ fn Scale.fitted(count: Int, pitch: Int, room: Int, margin: Int, focus: Focus) ->
 }
 
 // The rows, or the columns, that the player needs to see.
-type Focus { selected: Int, in_the_way: List<Size> }
+type Focus { selected: Int, in_the_way: List<Size>, marked: Run? }
 
 fn Focus.new(cord: Grid, marks: Marks, axis: Axis) -> Focus {
   Focus {
     selected: (marks.cursor else cord.middle()).line(axis).place,
     in_the_way: marks.in_the_way.filter(line => line.axis == axis).map(line => line.place),
+    marked: marks.future_kink.map(line => {
+      if line.axis == axis { Run { low: line.place, high: line.place } } else { cord.run(line) }
+    }),
   }
 }
 
 // Where the first line has to go to center the selected one. Strands in the way come before that,
 // since the player can't scroll to them: the next key takes their highlight away.
 fn Focus.scroll(self, pitch: Int, room: Int) -> Int {
-  centered = room / 2 - @selected * pitch
+  centered = @around_selected(pitch, room)
   (some(low), some(high)) = (@in_the_way.min(), @in_the_way.max()) else return centered
   (from_low, up_to_high) = (-low * pitch, room - 1 - high * pitch)
   if from_low <= up_to_high { return centered.clamp(from_low, up_to_high) }
@@ -69,6 +77,17 @@ fn Focus.scroll(self, pitch: Int, room: Int) -> Int {
   // They don't all fit, so show the nearest, and as much as possible of what's between them.
   nearest = @in_the_way.min_by(place => (place - @selected).abs()) else panic("there's a lowest")
   (room / 2 - nearest * pitch).clamp(up_to_high, from_low)
+}
+
+// The selected line leaves the center to let a hint's marked run in, but it stays in sight.
+fn Focus.around_selected(self, pitch: Int, room: Int) -> Int {
+  claim if room >= 1 { 0 <= result + @selected * pitch < room }
+
+  centered = room / 2 - @selected * pitch
+  marked = @marked else return centered
+  (from_low, up_to_high) = (-marked.low * pitch, room - 1 - marked.high * pitch)
+  showing = centered.clamp(min(from_low, up_to_high), max(from_low, up_to_high))
+  max(min(showing, room - 1 - @selected * pitch), -@selected * pitch)
 }
 
 type Layout { x: Scale, y: Scale }
@@ -92,6 +111,13 @@ fn pen(cord: Grid, marks: Marks, axis: Axis, index: Size) -> Pen {
   if marks.in_the_way.has(line) { return Pen { weight: :blocked, style: blocked_style } }
 
   is_selected = marks.cursor is some(cursor) and cursor.line(axis) == line
+  if marks.future_kink == line {
+    return Pen {
+      weight: if is_selected { :selected_and_marked } else { :marked },
+      style: marked_style,
+    }
+  }
+
   style = if cord.allows(:remove_kink(line)) {
     kink_style
   } else if is_selected {

@@ -29,6 +29,30 @@ test "the cursor and the strands in the way stand out without color" {
   ]
 }
 
+test "a hint's mark stands out without color, and the cursor still shows on it" {
+  marks = Marks { cursor: Spot { column: 1, row: 2 }, future_kink: column(3) }
+  expect picture(trefoil(), marks, (21, 6)) == [
+    "      ▼",
+    "  ╭───────╮   ·   ·",
+    "  │   ┏───│───╮   ·",
+    "▶ │   ┃   ┗━━━┆━━━┓",
+    "  ╰───┃───────╯   │",
+    "  ·   ┗───────────╯",
+  ]
+  expect picture(trefoil(), Marks { ..marks, future_kink: row(2) }, (21, 6))[3]
+    == "▶ │   ┃   ┗┅┅┅│┅┅┅┓"
+}
+
+test "a grid that's too tall scrolls to a marked row, unless that would hide the cursor" {
+  (marked, selected) = (each(0..12), each(0..12))
+  marks = Marks { cursor: Spot { column: 0, row: selected }, future_kink: row(marked) }
+  lines = picture(any_grid(12, 1), marks, (50, 5))
+  expect lines[1..].any(line => line.contains("▶"))
+  if (marked - selected).abs() < 4 {
+    expect lines[1..].any(line => line.contains("┄") or line.contains("┅"))
+  }
+}
+
 // Follows the drawn cord as a player would, and returns the cells where it turns.
 fn corners_along(cells: List<List<Char>>) -> List<(Int, Int)> {
   top = cells.find_where(line => line.has('╭')) else panic("there's no cord")

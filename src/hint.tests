@@ -1,6 +1,7 @@
 import random
 import ./alexander { fingerprint }
 import ./grid { Move }
+import ./picture { Picture }
 import ./puzzle { starting_from }
 import ./samples { any_grid, column, grid_of, row, trefoil }
 import ./scramble { scramble }
@@ -216,4 +217,49 @@ test "a hint stays until the next key, however long that takes" {
   hint = player.press("h")
   player.session.advance(1h)
   expect player.press("") == hint and not player.press(each("n", left, "k")).contains("Hint:")
+}
+
+test "the run that will become the kink is marked, until the next key" {
+  var player = Player.start(1, 4)
+  Picture(player.press_key(:char('h'))).expect_marked(column(6))
+  picture = Picture(player.press_key(:char('s')))
+  picture.expect_marked(none)
+  picture.expect_kinks([column(6)])
+  Picture(player.press_key(:char('h'))).expect_marked(none)
+}
+
+test "each hint for a move marks its own run, which is neither green nor red" {
+  var player = Player.start(each(2, 5), u64(each(1..=3)))
+  while player.app.cord().size() > 4 {
+    picture = Picture(player.press_key(:char('h')))
+    picture.expect_cord(player.app.cord())
+    picture.expect_in_the_way([])
+    picture.expect_kinks(player.app.cord().kinks())
+    hint = hint_for(player.app.cord())
+    picture.expect_marked(if hint is :lead(lead) { lead.future_kink } else { none })
+    _ = press_named_key(edit player)
+  }
+}
+
+test "on a grid that's too large, the cursor and the mark are brought into view" {
+  set_time_limit(120s)
+  (level, size) = each((100, (80, 24)), (20, (80, 24)), (10, (40, 12)))
+  var player = Player.start(level, 1, size)
+  for _ in 0..12 {
+    screen = player.press("h")
+    expect screen.contains("▶") and screen.contains("▼")
+    if player.app.future_kink() is not none {
+      expect ["┄", "┅", "┆", "┇"].any(dash => screen.contains(dash))
+    }
+
+    expect not press_named_key(edit player).contains("Blocked")
+  }
+
+  expect player.app.game.round.moves.size == 12
+}
+
+test "at 40 by 12 the whole hint can be read" {
+  var player = Player.start(1, 10, (40, 12)), roomy = Player.start(1, 10)
+  hint = roomy.press("h").lines().first_where(line => line.contains("Hint:")) else panic("no hint")
+  expect words_of(player.press("h")).contains(hint.trim())
 }

@@ -6,11 +6,12 @@ pub const red = Color.numbered(196)
 pub const green = Color.numbered(40)
 
 const corners = "╭╮╰╯┏┓┗┛╔╗╚╝"
-const horizontals = "─━═"
-const verticals = "│┃║"
+const horizontals = "─━═┄┅"
+const verticals = "│┃║┆┇"
 const doubles = "═║╔╗╚╝"
+const dashes = "┄┅┆┇"
 
-type Cell { x: Int, y: Int, glyph: Char, color: Color }
+type Cell { x: Int, y: Int, glyph: Char, color: Color, is_reversed: Bool }
 
 fn Cell.is_one_of(self, glyphs: Str) -> Bool { glyphs.char_list().has(@glyph) }
 
@@ -27,7 +28,7 @@ pub fn Picture.new(frame: Frame) -> Picture {
     var x = 0
     for run in runs {
       for glyph in run.text.chars {
-        cell = Cell { x, y, glyph, color: run.style.color }
+        cell = Cell { x, y, glyph, color: run.style.color, is_reversed: run.style.reverse }
         if [corners, horizontals, verticals].any(kind => cell.is_one_of(kind)) { cells.push(cell) }
         x += 1
       }
@@ -85,5 +86,14 @@ pub fn Picture.expect_kinks(self, strands: [Line]) {
   for cell in @cells {
     if @lines_of(cell).all(line => strands.has(line)) { expect cell.color == green }
     if cell.color == green { expect @lines_of(cell).any(line => strands.has(line)) }
+  }
+}
+
+// Expects this strand to be dashed and reversed from end to end, and the rest to be neither.
+pub fn Picture.expect_marked(self, strand: Line?) {
+  for cell in @cells {
+    is_marked = @lines_of(cell).any(line => strand == line)
+    expect cell.is_reversed == is_marked
+    expect cell.is_one_of(dashes) == (is_marked and not cell.is_one_of(corners))
   }
 }

@@ -63,7 +63,7 @@ pub fn show(edit app: App) {
 
   header(app)
   cursor = if app.mode is :watching(_) { none } else { some(app.cursor) }
-  marks = board.Marks { cursor, in_the_way: app.in_the_way() }
+  marks = board.Marks { cursor, in_the_way: app.in_the_way(), future_kink: app.future_kink() }
   ui.canvas((edit frame) => board.draw(edit frame, app.cord_on_show(), marks))
   ui.styled_text([status(app)], align: :center)
   key_rows(app)
