@@ -103,7 +103,9 @@ pub fn App.act(edit self, action: Action) {
       and @game.score() == (old @game).score()
   }
 
+  // A hint lasts until the next action, and nothing else is charged for or refunded.
   claim if action is not :ask_for_hint { @notice is not some(:hint(_)) }
+  claim if action is not :ask_for_hint | :next_tangle { @game.round.hint_costs == was.hint_costs }
 
   // **What a hint says to do is never refused,** from where it leaves the cursor.
   claim if @notice is some(:hint(:lead(lead))) {
@@ -254,7 +256,7 @@ fn App.undo(edit self) {
 }
 
 fn App.give_hint(edit self) {
-  hint = hint_for(@cord())
+  hint = @game.round.take_hint()
   @cursor = hint.cursor(@cord()) else @cursor
   @notice = :hint(hint)
 }

@@ -43,6 +43,8 @@ pub fn Game.advance(edit self) -> Bool {
     @round.cord().size() >= 6 + @level and @round.outcome is :open
   }
 
+  claim if result { @round.hint_costs == 0 }
+
   if @round.outcome is :open { return false }
   @is_first_round = false
   @earlier_points += @round.points()

@@ -1,6 +1,11 @@
 import ./grid { Grid }
 import ./samples { scrambled }
 
+// As if a long game had been played up to here.
+pub fn skip_ahead(edit game: Game, level: Level, points: Int) {
+  (game.level, game.earlier_points, game.is_first_round) = (level, points, false)
+}
+
 test "a tangle can't be skipped" {
   var game = Game.new(1, 1)
   expect not game.advance() and game.round == Game.new(1, 1).round

@@ -111,6 +111,12 @@ pub fn Grid.run(self, line: Line) -> Run {
   @run_at(line.axis, @order(line.axis).index_of(line.place))
 }
 
+// Each row's run, from the top. Grids that differ only in where their cord begins, or in which way
+// it goes, have the same drawing.
+pub fn Grid.drawing(self) -> List<Run> {
+  List.filled_by(@size(), place => @run(Line { axis: :row, place }))
+}
+
 pub fn Run.length(self) -> Int { @high - @low }
 
 // Whether the run passes this place on its way from one end to the other.

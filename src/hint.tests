@@ -129,8 +129,8 @@ test "a hint names a key and selects its line, makes no move, and ignores the cu
   var player = Player.start(1, 4)
   hint = player.press("h")
   expect hint.contains("Hint: press s to slide this row down. A kink is 1 move away.")
-  expect player.app.cursor.row == 1
-  expect player.press("u").contains("There are no moves to undo.")
+  expect player.app.cursor.row == 1 and hint.contains("Score 0   Hints -10\n")
+  expect player.press("u").contains(each("There are no moves to undo.", "Hints -10\n"))
   expect player.press(each(left, down + down + right) + "h") == hint
 }
 
@@ -138,7 +138,7 @@ test "after a hint's key, the next says to press space, and undo brings the firs
   var player = Player.start(1, 4)
   first = player.press("h")
   expect not press_named_key(edit player).contains("Hint:")
-  expect player.press("h").contains("Hint: press space to remove this kink.")
+  expect player.press("h").contains(each("Hint: press space to remove this kink.", "Hints -10\n"))
   expect player.press("uh") == first
 }
 
@@ -147,7 +147,7 @@ test "each hint on a longer way is one move nearer" {
   expect player.press("h")
     .contains("Hint: press d to slide this column right. A kink is 2 moves away.")
   _ = press_named_key(edit player)
-  expect player.press("h").contains("A kink is 1 move away.")
+  expect player.press("h").contains(each("A kink is 1 move away.", "Hints -20\n"))
   _ = press_named_key(edit player)
   expect player.app.game.round.moves == [:swap(column(4)), :swap(row(4))]
 }
@@ -197,12 +197,13 @@ test "a hint names each of the rolls, where that's the shortest way" {
   expect keys == Set.of(["W", "S", "A", "D"])
 }
 
-test "a large grid where the search gives up gets no hint, and keeps its cursor" {
+test "a large grid where the search gives up gets no hint, for free, and keeps its cursor" {
   set_time_limit(120s)
   places: List<Size> = List.filled_by(17, index => 2 * index % 17)
   var player = Player.new(starting_from(grid_of(places, places)))
   cursor = player.app.cursor
   expect player.press("h").contains("No hint found.") and player.app.cursor == cursor
+  expect not player.press("").contains("Hints")
 }
 
 test "h ends the help, a replay or a question, and then gives its hint" {
@@ -262,4 +263,79 @@ test "at 40 by 12 the whole hint can be read" {
   var player = Player.start(1, 10, (40, 12)), roomy = Player.start(1, 10)
   hint = roomy.press("h").lines().first_where(line => line.contains("Hint:")) else panic("no hint")
   expect words_of(player.press("h")).contains(hint.trim())
+}
+
+// Shrinks the tangle to its shape's size without pressing h.
+fn shrink_unaided(edit player: Player) {
+  loop {
+    _ = player.press(match hint_for(player.app.cord()) {
+      :lead(lead) => player.keys_for(lead.move)
+      :kink(_) => " "
+      else => return
+    })
+  }
+}
+
+test "a hint comes off the win, and the next tangle starts with none" {
+  var player = Player.start(1, 4)
+  expect not player.press("").contains("Hints")
+  _ = player.press("hshuh")
+  shrink_unaided(edit player)
+  expect player.press("").contains(each("+110 points", "Score 110   Hints -10\n"))
+  screen = player.press("\r")
+  expect screen.contains("Level 2   Score 110") and not screen.contains("Hints")
+  expect player.press("h").contains("Score 110   Hints -10\n")
+}
+
+test "the first dead end costs 10 for each row that the tangle began with, and settles nothing" {
+  var player = Player.start(1, 10)
+  shrink_unaided(edit player)
+  dead_end = "Dead end: no kink can be reached from here."
+  expect player.press("h").contains(each(dead_end, "5×5", "Score 0   Hints -70\n"))
+  expect player.press("\r").contains("Untie this one first, or call it a knot.")
+  screen = player.press("Wh")
+  expect screen.contains(dead_end) and screen.contains("Hints -70\n")
+  expect player.press("ky").contains("+20 points")
+}
+
+test "each cord is paid for once, and a win is worth 10 however much was spent" {
+  var player = Player.start(1, 10)
+  expect player.press("h" + "Sh".repeat(6)).contains("Hints -70\n")
+  expect player.press("Sh").contains("Hints -70\n")
+  expect player.press("Dh").contains("Hints -80\n")
+  expect player.press("ky").contains("+10 points")
+  expect player.press("\r").contains("Level 2   Score 10")
+}
+
+test "a wrong call costs no more for hints, and after it they're free and lead to the square" {
+  var player = Player.start(1, 4)
+  expect player.press("hky").contains("Score -70   Hints -10\n")
+  expect follow_hints(edit player)
+    .contains(each("The square is as small as it gets.", "Score -70 Hints -10 "))
+  expect player.press("\r").contains("Level 1   Score -70")
+}
+
+test "a dead end after the verdict is free" {
+  var player = Player.start(1, 10)
+  _ = player.press("ky")
+  screen = follow_hints(edit player)
+  expect screen.contains("Dead end")
+    and screen.contains("Score 70")
+    and not screen.contains("Hints")
+}
+
+test "hints don't change the tangles that a seed deals, or what q does" {
+  var helped = Player.start(1, 10), alone = Player.start(1, 10)
+  _ = helped.press("hShky\r")
+  _ = alone.press("ky\r")
+  expect helped.app.game.round.puzzle == alone.app.game.round.puzzle
+
+  var quitter = Player.start(1, 10)
+  _ = quitter.press("hq")
+  expect quitter.session.has_quit()
+}
+
+test "from 40 columns up the header keeps the level, the score and the hints whole" {
+  var player = Player.start(1, 10, (each(40..=80), 12))
+  expect player.press("hky").lines()[0].trim_end().ends_with("Level 1   Score 60   Hints -10")
 }

@@ -1,10 +1,13 @@
-// One puzzle as it's being played: the moves so far, and the verdict.
-import ./grid { Grid, Move, smallest_size }
+// One puzzle as it's being played: the moves so far, the hints paid for, and the verdict.
+import ./grid { Grid, Move, Run, smallest_size }
+import ./hint { Hint, hint_for }
 import ./knots/knotted { moves_keep_balance }
 import ./knots/weights { can_balance, square_never_balances }
 import ./puzzle { Puzzle }
 
 const points_per_line = 10
+const price_of_lead = 10
+const smallest_win = 10
 
 pub type Outcome =
   | open
@@ -18,6 +21,9 @@ pub type Round {
   pub readonly stages: List<Grid>,
   pub readonly moves: List<Move> = [],
   pub readonly outcome: Outcome = :open,
+  pub readonly hint_costs: Size = 0,
+  paid_drawings: List<List<Run>> = [],
+  has_paid_for_dead_end: Bool = false,
 }
   // The cord got from the tangle to where it is by allowed moves alone.
   claim @stages.size == @moves.size + 1 and @stages[0] == @puzzle.tangle()
@@ -43,6 +49,10 @@ pub type Round {
   // **A tangle is settled only once.**
   claim every method { @puzzle == old @puzzle }
   claim every method { old @outcome is :open or @outcome == old @outcome }
+
+  // Nothing refunds a hint, and after the verdict they're all free.
+  claim every method { @hint_costs >= old @hint_costs }
+  claim every method { old @outcome is :open or @hint_costs == old @hint_costs }
 
 pub fn Round.new(take puzzle: Puzzle) -> Round {
   proof square_never_balances(puzzle.tangle())
@@ -95,6 +105,39 @@ pub fn Round.call_knot(edit self) {
   @outcome = if @puzzle.shape.is_knot() { :called(@cord().size()) } else { :miscalled }
 }
 
+// Returns the hint for the cord as it stands, and charges for it.
+pub fn Round.take_hint(edit self) -> Hint {
+  claim result == hint_for(@cord())
+  claim @stages == old @stages and @moves == old @moves and @outcome == old @outcome
+  claim @points() == (old self).points()
+
+  // A swap or a roll costs 10, once for each cord. Only the first dead end is charged for.
+  claim @hint_costs - old @hint_costs == match result {
+    _ if @outcome is not :open => 0
+    :lead(_) if not (old @paid_drawings).has(@cord().drawing()) => 10
+    :dead_end if not old @has_paid_for_dead_end => 10 * @puzzle.tangle().size()
+    else => 0
+  }
+
+  hint = hint_for(@cord())
+  if @outcome is not :open { return hint }
+
+  match hint {
+    :lead(_) => if not @paid_drawings.has(@cord().drawing()) {
+      @paid_drawings.push(@cord().drawing())
+      @hint_costs += price_of_lead
+    }
+    // It takes the risk out of calling, so it costs what a call puts at stake.
+    :dead_end => if not @has_paid_for_dead_end {
+      @has_paid_for_dead_end = true
+      @hint_costs += @stake()
+    }
+    :kink(_) | :square | :not_found => {}
+  }
+
+  hint
+}
+
 pub fn Round.is_won(self) -> Bool { @outcome is :untied | :called(_) }
 
 // A wrong call loses as much as a blind right one wins, so guessing doesn't pay.
@@ -105,11 +148,19 @@ pub fn Round.points(self) -> Int {
   claim (result > 0) == (@outcome is :untied | :called(_))
   claim (result < 0) == (@outcome is :miscalled)
 
-  size = @puzzle.tangle().size()
+  // However many hints were taken, a win is worth at least 10, and a wrong call costs no more.
+  claim if @is_won() { result >= 10 }
+  claim if @outcome is :miscalled { result == -10 * @puzzle.tangle().size() }
+
   match @outcome {
     :open => 0
-    :untied => @stake() + points_per_line * (size - smallest_size)
-    :called(size_left) => @stake() + points_per_line * (size - size_left)
+    :untied => @winnings(smallest_size)
+    :called(size_left) => @winnings(size_left)
     :miscalled => -@stake()
   }
+}
+
+fn Round.winnings(self, size_left: Size) -> Int {
+  prize = @stake() + points_per_line * (@puzzle.tangle().size() - size_left)
+  max(prize - @hint_costs, smallest_win)
 }

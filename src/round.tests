@@ -1,3 +1,4 @@
+import ./hint { retraced }
 import ./samples { row, scrambled }
 
 fn Round.solve(edit self) {
@@ -36,4 +37,49 @@ test "a wrong call loses, even if the loop is untied afterward" {
 test "a refused move leaves nothing to undo" {
   var round = Round.new(Puzzle.new(:trefoil))
   expect not round.play(:swap(row(0))) and not round.undo()
+}
+
+test "a hint is free for a cord that's drawn like one that was paid for" {
+  var round = Round.new(scrambled(:plain_loop))
+  hint = round.take_hint()
+  round.stages[0] = retraced(round.cord(), 3, each(false, true))
+  expect round.take_hint() == hint and round.hint_costs == 10
+}
+
+type Step = roll_down | roll_right | undo | hint | follow_hint | call
+
+test "hints cost what a plain list of the cords that were paid for says" (
+  is_knot: Bool,
+  steps: List<Step>,
+) {
+  var round = Round.new(scrambled(if is_knot { :trefoil } else { :plain_loop }))
+  var paid = Set<List<Run>>(), dead_end_cost = 0, prize = 0
+  for step in steps.first_items(60) {
+    was_open = round.outcome is :open
+    match step {
+      :roll_down => expect round.play(:roll(:row, :on))
+      :roll_right => expect round.play(:roll(:column, :on))
+      :undo => _ = round.undo()
+      :call => round.call_knot()
+      :hint | :follow_hint => {
+        hint = round.take_hint()
+        if was_open and hint is :dead_end { dead_end_cost = 70 }
+        if was_open and hint is :lead(_) {
+          paid.add(List.filled_by(round.cord().size(), place => round.cord().run(row(place))))
+        }
+
+        if step is :follow_hint and hint is :lead(lead) { expect round.play(lead.move) }
+        if step is :follow_hint and hint is :kink(line) { expect round.play(:remove_kink(line)) }
+      }
+    }
+
+    if was_open { prize = 70 + 10 * (7 - round.cord().size()) }
+    costs = 10 * paid.size + dead_end_cost
+    expect round.hint_costs == costs
+    expect round.points() == match round.outcome {
+      :open => 0
+      :miscalled => -70
+      :untied | :called(_) => max(prize - costs, 10)
+    }
+  }
 }

@@ -69,7 +69,7 @@ pub fn show(edit app: App) {
   key_rows(app)
 }
 
-// The level and the score stay whole. If there's too little room, the title goes, and then the
+// The tally stays whole. If there's too little room, the title goes, and then the
 // size.
 fn header(app: App) {
   size = app.cord_on_show().size()
@@ -87,7 +87,8 @@ fn header(app: App) {
 }
 
 fn tally(app: App, columns: Int) -> Text {
-  parts = ["Level {app.game.level}", "Score {app.game.score()}"]
+  var parts: List<Text> = ["Level {app.game.level}", "Score {app.game.score()}"]
+  if app.game.round.hint_costs > 0 { parts.push("Hints -{app.game.round.hint_costs}") }
   spaced = parts.join("   ") + " "
   if spaced.size <= columns { spaced } else { parts.join(" ") }
 }

@@ -3,7 +3,7 @@ import random
 import extra/tui { Frame }
 import ./alexander { fingerprint }
 import ./app { expect_nearest }
-import ./game { Game, Level }
+import ./game { Game, Level, skip_ahead }
 import ./grid { Axis, Grid, Line, Move, Spot, Way }
 import ./picture { Picture, red }
 import ./puzzle { Puzzle, with_answer_of }
@@ -66,6 +66,13 @@ test "from 40 columns up the level and the score are whole, and the title and si
   if columns >= width { parts.insert(0, "7×7, 8 crossings") }
   if columns >= width + 21 { parts.insert(0, "Knot or Plain Loop") }
   expect header.filter(part => not part.is_empty()).join("|") == parts.join("|")
+}
+
+test "at 40 columns a long level, score and total of hints close up to stay whole" {
+  var game = Game.new(1, 4)
+  skip_ahead(edit game, 1000, -10_000_000)
+  var player = Player { app: App.new(game), session: ui.Session.new((40, 12)) }
+  expect player.press("h").lines()[0].trim() == "Level 1000 Score -10000000 Hints -10"
 }
 
 test "the arrows select a row and a column, and wrap around" {
