@@ -23,6 +23,12 @@ const blocks: List<Block> = [
   :entry("W S A D", "Roll the grid, which carries one edge around to the other side."),
   :entry("space", "Remove the nearest kink, which is a run just one step long."),
   :entry("u", "Undo a move, at any time."),
+  :entry(
+    "h",
+    "Get a hint, which marks the next kink with dashes. Hints come off a win, but leave at least "
+      + "10. A swap or a roll costs 10, once for each cord. The first dead end costs 10 for each "
+      + "row that the tangle began with. The rest are free, as are all after the verdict.",
+  ),
   :entry("k", "Call it a knot. A wrong call costs points, and can't be undone."),
   :blank,
   :paragraph("A plain loop can always be shrunk further, but a knot gets stuck."),
