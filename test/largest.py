@@ -7,6 +7,7 @@ import select
 import struct
 import subprocess
 import termios
+import time
 
 terminal, child_end = pty.openpty()
 fcntl.ioctl(terminal, termios.TIOCSWINSZ, struct.pack("HHHH", 24, 80, 0, 0))
@@ -23,7 +24,14 @@ def wait_for(text):
 
 try:
     wait_for("106×106")
-    os.write(terminal, b"wasdWASD " * 10 + b"u" * 90 + b"ky")
+
+    # This tangle begins with a kink, so the hints after it's gone are the ones that need a search.
+    asked = time.monotonic()
+    os.write(terminal, b"h" + b" " * 10 + b"h")
+    wait_for("Hints -10")
+    assert time.monotonic() - asked < 1, "a hint took more than a second"
+
+    os.write(terminal, b"wasdWASD " * 10 + b"u" * 100 + b"ky")
     wait_for("1060 points")
     os.write(terminal, b"?" + b"\x1b[B" * 50)
     wait_for("a knot gets stuck.")
