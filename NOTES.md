@@ -1,5 +1,8 @@
 # Notes
 
+## Open question
+- Up to 16 by 16, should a hint be late or give up, if it can't be both exact and within a second? It's late. No position from a dealt tangle has come close, but one that was bred to be hard took 4.5 seconds (see README.md).
+
 ## Rules that must always hold
 1. No move that I'm allowed to make passes the cord through itself.
 2. The cord is always one closed loop, with one run in each row and column, and the vertical strand on top.

@@ -22,6 +22,7 @@ To build it and play, in a terminal that's at least 40 by 12, and best at 80 by 
 | `W` `A` `S` `D` | Roll the grid, which carries an edge around to the opposite side |
 | space | Remove the nearest kink, which is a run one step long, drawn in green |
 | `u` or Backspace | Undo a move |
+| `h` | Get a hint, which may cost points |
 | `k`, then `y` | Call it a knot |
 | `v`, Enter | After the verdict, watch the answer or go on to the next tangle |
 | `?` | Help, which the up and down arrows scroll |
@@ -32,6 +33,13 @@ A refused move shows the strands in the way as red double lines.
 A grid that's too large for the terminal scrolls with the cursor, but the replay of the answer shows only its middle. At 80 by 24, that's from level 15 on.
 
 A win earns 10 points for each row that the tangle began with, and 10 more for each row that you removed. A wrong call costs 10 for each row that it began with, and the next tangle is the same size.
+
+## Hints
+`h` gives the first move of a shortest way to a kink. It names the key, puts the cursor where that key works, and marks the run that will become the kink with dashes. If there's a kink already, it puts the cursor on one. If no moves lead to a kink, it says "Dead end", and you still have to call the knot.
+
+Up to 16 by 16, which is level 10, there's always an answer. On a larger grid the search may give up and say "No hint found.", and it never says "Dead end".
+
+A hint that gives a swap or a roll costs 10, once for each cord. The first dead end in a tangle costs 10 for each row that it began with. Other hints are free, and so are all hints after the verdict. They come off what the tangle pays if you win it, but a win is always worth at least 10. A wrong call costs no more for them.
 
 ## What's proved
 These hold for grids of every size.
@@ -45,12 +53,15 @@ These hold for grids of every size.
 - Undo takes back the last move whenever there is one, on every screen and after any verdict.
 - A refused move changes nothing. For a swap, the strands that are named as in the way are the two runs and the two that hook them. For a run that's too long to be a kink, they're it and the lines between its ends.
 - A tangle is settled only by reaching the square, which wins, or by a confirmed call, which wins exactly when it's a knot. A confirmed call always settles it. The first verdict stands, and the answer can't be replayed before it.
-- A win earns points, and a wrong call costs some. Nothing that you do after the verdict changes them, and going on to the next tangle keeps the score.
+- A win earns at least 10 points, and a wrong call costs 10 for each row that the tangle began with, whatever hints you took. Nothing that you do after the verdict changes them, and going on to the next tangle keeps the score.
 - Each win raises the level by one, and the next tangle has at least six more rows than its level.
 - **Quitting once never loses a move, a verdict, a level or a score.** It ends the game only on the first tangle, with no verdict and no move to undo. At any other time it asks, quitting again ends the game, and any other action withdraws the question.
 - Opening the help, scrolling it and going back change nothing in the game, and don't move the cursor. It opens at its top.
+- **Asking for a hint never changes your cord, what undo will do, the verdict or the score.** The hint is worked out from the cord alone. Only a hint adds to a tangle's total for hints, nothing takes from it, it stands after the verdict, and the next tangle starts with none.
+- If there's a kink, the hint selects one. If it gives a swap, the cursor is on the line that makes that swap. That a hint's swap or roll is allowed is checked on every call.
+- **No allowed moves lead from a "Dead end" to a kink,** however many you make. It's never said beyond 16 by 16, and "No hint found." is said only beyond that.
 
-The proofs stop at the game's state, and don't reach the keys or the screen, apart from the arithmetic that scrolls to a strand in the way. They also don't rule out a crash, or show that dealing a tangle ends.
+The proofs stop at the game's state, and don't reach the keys or the screen, apart from the arithmetic that scrolls to a strand in the way. They also don't rule out a crash, or show that dealing a tangle or looking for a hint ends.
 
 ## What's only tested
 - That each knot is the one that it's named for, and that moves keep one kind of knot from turning into another. The tests compare Alexander polynomials, which they work out without the game's moves, for moves on grids of up to 12 by 12 and deals of up to 16 by 16.
@@ -60,7 +71,12 @@ The proofs stop at the game's state, and don't reach the keys or the screen, apa
 - That the question before quitting is shown, and that the up and down arrows only scroll the help, at any size.
 - That every word and picture of the help can be read from 40 by 12 up, and that each key under the board is on one line with its meaning. The tests read them back at every width from 40 to 100, and the help at other heights and at random sizes too.
 - That you never need undo to solve a loop, on random grids of up to 9 by 9. Beyond that, it rests on Dynnikov's theorem (2006), that these moves shrink any plain loop from any position.
+- That a hint's way is a shortest one, and that following it brings the marked run one move nearer. The tests compare it with trying every move, on grids of up to 10 by 10 and on five hard ones of 16 by 16.
+- That following the hints unties any loop, so that only a knot is a dead end. The tests follow them on random grids of up to 9 by 9 and on scrambles of up to 16 by 16. Beyond those, it rests on Dynnikov's theorem too.
+- That a hint names the right key, that its mark and the cursor are in view, and that cords that are drawn alike get the same hint and are paid for once.
+- That a hint comes within a second, at level 100. Timed by hand, over a million positions from dealt tangles took at most 14 ms, and giving up takes about a quarter of a second. Up to 16 by 16 nothing bounds the time: positions that a program bred to be hard, and that weren't dealt, mostly took under a second, but one took 4.5.
+- That the header keeps the level, the score and the hints whole from 40 columns up.
 - The exact points, each tangle's exact size, the options, that games without `--seed` differ, and that loops and knots come about equally often.
 
 ## What's checked as it runs
-Indexes and arithmetic that the compiler couldn't prove safe, that each known knot's table is a valid grid, and that the dealer chose only legal twists. Up to 12 by 12, the dealer also counts each tangle's crossings, and scrambles again until they're the set number for its size.
+Indexes and arithmetic that the compiler couldn't prove safe, that each known knot's table is a valid grid, that the dealer chose only legal twists, and that the way behind a hint is made of allowed moves and ends at a kink. Up to 12 by 12, the dealer also counts each tangle's crossings, and scrambles again until they're the set number for its size.
