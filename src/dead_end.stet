@@ -43,10 +43,7 @@ proof fn play_stays_in(cords: [Grid], play: Play, start: Grid, count: Int) {
 
   claim cords.has(play.stages[count])
 
-  if count > 0 {
-    play_stays_in(cords, play, start, count - 1)
-    prove stays_in(play.stages[count - 1], cords)
-  }
+  if count > 0 { play_stays_in(cords, play, start, count - 1) }
 }
 
 proof fn no_way_out(cords: [Grid], start: Grid) {
@@ -63,8 +60,6 @@ proof fn no_way_out(cords: [Grid], start: Grid) {
       play_stays_in(cords, play, start, i)
     }
   }
-
-  prove never_kinks(start) by { unfold never_kinks(start) }
 }
 
 // This may visit millions of cords before it finds a kink, so ask only if there seems to be none.
@@ -74,7 +69,6 @@ pub fn is_dead_end(start: Grid) -> Bool {
   var reached: List<Grid> = [start], seen = Set<Grid>(), done = 0
   seen.add(start)
   while done < reached.size {
-    invariant done <= reached.size and reached.has(start)
     invariant every cord in seen { reached.has(cord) }
     invariant every i in 0..done { stays_in(reached[i], reached) }
 

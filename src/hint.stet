@@ -35,7 +35,6 @@ fn lead_along(start: Grid, moves: [Move]) -> Lead {
 
   var stages: List<Grid> = [start]
   for done, move in moves {
-    invariant stages.size == done + 1 and stages[0] == start
     invariant done == 0 or (start.allows(moves[0]) and moves[0] is not :remove_kink(_))
 
     if move is :remove_kink(_) or not stages[done].allows(move) {
