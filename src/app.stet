@@ -105,7 +105,9 @@ pub fn App.act(edit self, action: Action) {
 
   // A hint lasts until the next action, and nothing else is charged for or refunded.
   claim if action is not :ask_for_hint { @notice is not some(:hint(_)) }
-  claim if action is not :ask_for_hint | :next_tangle { @game.round.hint_costs == was.hint_costs }
+  claim if action is not :ask_for_hint and (was.outcome is :open or action is not :next_tangle) {
+    @game.round.hint_costs == was.hint_costs
+  }
 
   // **What a hint says to do is never refused,** from where it leaves the cursor.
   claim if @notice is some(:hint(:lead(lead))) {
