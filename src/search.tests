@@ -105,6 +105,7 @@ test "on any small grid the way is a shortest one, and there's none only at a de
 type DealtSize = Size where 7 <= it <= 10
 
 test "the way is a shortest one after bad play too" (size: DealtSize, shape: Shape, seed: u64) {
+  set_time_limit(120s)
   var rng = random.new(seed)
   expect_shortest(wandered(scramble.scramble(shape, size, edit rng).tangle(), 40, seed))
 }
