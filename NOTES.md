@@ -1,7 +1,7 @@
 # Notes
 
 ## Open question
-- Up to 16 by 16, should a hint be late or give up, if it can't be both exact and within a second? It's late. No position from a dealt tangle has come close, but one that was bred to be hard took 4.5 seconds (see README.md).
+- Should starting over after the verdict let me play for points again? It doesn't, since a tangle scores only once (rule 7), and by then I've been told the answer. `r` `y` still puts the cord and the cursor back, with no moves to undo. But the verdict and its points stand, and its line stays under the board in place of the opening line, which would invite a call that I can't make.
 
 ## Rules that must always hold
 1. No move that I'm allowed to make passes the cord through itself.
@@ -17,6 +17,9 @@
 11. A hint is true. Its key is never refused, following it brings a kink exactly one move nearer, and only a real knot is ever called a dead end.
 12. Up to 16 by 16, following the hints unties any plain loop, from any position.
 13. Asking for a hint never changes my cord or what undo will do, and never raises my score.
+14. Starting over gives me exactly the tangle that was dealt, and never changes which tangles come after it.
+15. Starting over never refunds a hint.
+16. Nothing starts a tangle over but `r` and then `y`.
 
 ## Other rules
 - The first tangle is 7 by 7, and there's no last level. `--level` takes 1 to 100.
@@ -34,9 +37,11 @@
 - From 40 by 12 up, a key under the board and its meaning stay on one line.
 - The help's sentences flow to the width, and its three pictures stand side by side only as far as they fit, each whole above its label. Below 40 by 12 it may be cut off, but nothing crashes.
 - The help opens at its top. At any size, the up and down arrows only scroll it, a line at a time, and the bottom line says when there's more. Esc, `?` and Enter just close it, and any other of the game's keys closes it and does its usual job. Like any key, `?` ends a replay, a question or a refusal's highlight.
-- A hint comes within a second. It gives the first move of a shortest way to a kink, or a kink to remove, or says that the cord is a dead end or the square. Beyond 16 by 16 it may say "No hint found.", and never says "Dead end".
+- A hint comes within a second, except that up to 16 by 16 it's late rather than give up. It gives the first move of a shortest way to a kink, or a kink to remove, or says that the cord is a dead end or the square. Beyond 16 by 16 it may say "No hint found.", and never says "Dead end".
 - A hint for a move or a kink sets both the selected row and the selected column. The others leave the cursor alone. If I keep following the hints, the same run stays marked until it's the kink.
 - A hint's words and mark last until the next of the game's keys. A grid that's too large scrolls to show the marked run too, but the cursor comes first if they don't both fit.
 - Cords that are drawn the same are the same cord, however I reached them, so they get the same hint and I pay for it once.
 - Undo doesn't take back a hint or refund it, and a dead end doesn't settle the tangle. A hint that I've paid for doesn't make `q` ask.
+- `r` asks even if I've made no move, and a second `r` asks again. A key that isn't one of the game's leaves the question up.
+- Undo can't take back starting over, or reach the moves from before it. So on the first tangle, with no verdict, one `q` then quits.
 - From 40 columns up, the header keeps the level, the score and the hints' total whole. The title gives way first, and then the size. The total is all that I've been charged in this tangle, even where the least that a win pays, or a wrong call, leaves some of it unpaid.
