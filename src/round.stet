@@ -94,6 +94,19 @@ pub fn Round.undo(edit self) -> Bool {
   true
 }
 
+// Goes back to the tangle as it was dealt.
+pub fn Round.restart(edit self) {
+  claim @cord() == @puzzle.tangle() and @moves.size == 0
+
+  // Any verdict stands, and the hints that were bought stay bought.
+  claim @outcome == old @outcome and @hint_costs == old @hint_costs
+  claim @paid_drawings == old @paid_drawings
+  claim @has_paid_for_dead_end == old @has_paid_for_dead_end
+
+  @stages.truncate(1)
+  @moves.clear()
+}
+
 pub fn Round.call_knot(edit self) {
   claim if old @outcome is :open {
     if @puzzle.shape.is_knot() { @outcome is :called(_) } else { @outcome is :miscalled }

@@ -39,6 +39,15 @@ test "a refused move leaves nothing to undo" {
   expect not round.play(:swap(row(0))) and not round.undo()
 }
 
+test "starting over leaves nothing to undo, and the rows removed before it earn nothing" {
+  var round = Round.new(scrambled(:trefoil))
+  round.solve()
+  round.restart()
+  expect round == Round.new(scrambled(:trefoil)) and not round.undo()
+  round.call_knot()
+  expect round.points() == 70
+}
+
 test "a hint is free for a cord that's drawn like one that was paid for" {
   var round = Round.new(scrambled(:plain_loop))
   hint = round.take_hint()
@@ -46,7 +55,7 @@ test "a hint is free for a cord that's drawn like one that was paid for" {
   expect round.take_hint() == hint and round.hint_costs == 10
 }
 
-type Step = roll_down | roll_right | undo | hint | follow_hint | call
+type Step = roll_down | roll_right | undo | restart | hint | follow_hint | call
 
 test "hints cost what a plain list of the cords that were paid for says" (
   is_knot: Bool,
@@ -60,6 +69,7 @@ test "hints cost what a plain list of the cords that were paid for says" (
       :roll_down => expect round.play(:roll(:row, :on))
       :roll_right => expect round.play(:roll(:column, :on))
       :undo => _ = round.undo()
+      :restart => round.restart()
       :call => round.call_knot()
       :hint | :follow_hint => {
         hint = round.take_hint()
