@@ -12,7 +12,8 @@ pub type Action =
   | undo
   | ask_for_hint
   | ask_to_call
-  | confirm_call
+  | ask_to_restart
+  | confirm  // the call or the restart that was just asked for
   | next_tangle
   | watch_answer
   | toggle_help
@@ -26,6 +27,7 @@ pub type Notice = refused(Move) | already_square | nothing_to_undo | not_settled
 pub type Mode =
   | playing
   | confirming_call
+  | confirming_restart
   | confirming_quit
   | finished
   | reading_help(top: Size)  // the first row in view
@@ -63,6 +65,7 @@ pub fn App.future_kink(self) -> Line? {
 
 pub fn App.act(edit self, action: Action) {
   spec was = old @game.round
+  spec is_restart = action is :confirm and old @mode is :confirming_restart
 
   // **Undo is always available,** in every mode, and whatever the verdict.
   claim if action is :undo and was.moves.size > 0 {
@@ -76,6 +79,7 @@ pub fn App.act(edit self, action: Action) {
     :remove_kink if was.cord().size() > smallest_size =>
       @has_tried(was, :remove_kink(likeliest_kink(was.cord(), old @cursor)))
     :undo if was.moves.size > 0 => @game.round.moves.size == was.moves.size - 1
+    :confirm if is_restart => @cord() == was.puzzle.tangle() and @game.round.moves.size == 0
     :next_tangle if was.outcome is not :open => true
     else => @game.round.stages == was.stages
   }
@@ -124,14 +128,25 @@ pub fn App.act(edit self, action: Action) {
     match @game.round.outcome {
       :open => true
       :untied => @cord().size() == smallest_size
-      :called(_) | :miscalled => action is :confirm_call and old @mode is :confirming_call
+      :called(_) | :miscalled => action is :confirm and old @mode is :confirming_call
     }
   }
 
   // A confirmed call always brings the verdict.
   claim if action is :ask_to_call and was.outcome is :open { @mode is :confirming_call }
-  claim if action is :confirm_call and old @mode is :confirming_call {
-    @game.round.outcome is not :open
+  claim if action is :confirm and old @mode is :confirming_call { @game.round.outcome is not :open }
+
+  // **Starting over always asks first,** in every mode. Any other action withdraws the question.
+  claim (@mode is :confirming_restart) == (action is :ask_to_restart)
+  claim if action is :ask_to_restart { identical(@game, old @game) and @cursor == old @cursor }
+
+  // Starting over puts the cursor back, is free, and neither brings a verdict nor takes one back.
+  claim if is_restart {
+    @cursor == @cord().middle()
+      and @mode is :playing
+      and @notice is none
+      and @game.round.outcome == was.outcome
+      and @game.score() == (old @game).score()
   }
 
   // A tangle is left only once it's settled, and from then until it's left, the score stands.
@@ -176,7 +191,12 @@ pub fn App.act(edit self, action: Action) {
     :undo => @undo()
     :ask_for_hint => @give_hint()
     :ask_to_call => if @game.round.outcome is :open { @mode = :confirming_call }
-    :confirm_call => if mode is :confirming_call { @game.round.call_knot() }
+    :ask_to_restart => @mode = :confirming_restart
+    :confirm => match mode {
+      :confirming_call => @game.round.call_knot()
+      :confirming_restart => @restart()
+      else => {}
+    }
     :next_tangle => if mode is not :reading_help(_) { @next_tangle() }
     :watch_answer => @watch_answer()
     :toggle_help => if mode is not :reading_help(_) { @mode = :reading_help(0) }
@@ -255,6 +275,11 @@ fn App.undo(edit self) {
   } else {
     @notice = :nothing_to_undo
   }
+}
+
+fn App.restart(edit self) {
+  @game.round.restart()
+  @cursor = @game.round.cord().middle()
 }
 
 fn App.give_hint(edit self) {

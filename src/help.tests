@@ -163,7 +163,7 @@ test "arrows that arrive together scroll as they do one at a time, even just aft
 }
 
 test "any other key leaves the help, however far it's scrolled, and does its usual job" {
-  key = each("\x1b[C", "\x1b[D", "w", "W", " ", "u", "\x08", "h", "k", "v", "q")
+  key = each("\x1b[C", "\x1b[D", "w", "W", " ", "u", "\x08", "h", "k", "r", "v", "q")
   var reader = Player.start(1, 1, (40, 12)), player = Player.start(1, 1, (40, 12))
   expect reader.press("A?" + down + down + key) == player.press("A" + key)
 }

@@ -266,7 +266,7 @@ test "at 40 by 12 the whole hint can be read" {
 }
 
 // Shrinks the tangle to its shape's size without pressing h.
-fn shrink_unaided(edit player: Player) {
+pub fn shrink_unaided(edit player: Player) {
   loop {
     _ = player.press(match hint_for(player.app.cord()) {
       :lead(lead) => player.keys_for(lead.move)
@@ -322,6 +322,26 @@ test "a dead end after the verdict is free" {
   expect screen.contains("Dead end")
     and screen.contains("Score 70")
     and not screen.contains("Hints")
+}
+
+test "after starting over, a cord that was paid for is free, and still comes off the win" {
+  var player = Player.start(1, 4)
+  expect player.press("hs ").contains("6×6")
+  expect player.press("ry").contains(each("7×7, 8 crossings", "Score 0   Hints -10\n"))
+  screen = player.press("h")
+  expect named_key(screen) == "s" and screen.contains("Hints -10\n")
+  shrink_unaided(edit player)
+  expect player.press("").contains("+110 points")
+}
+
+test "after starting over, a dead end that was paid for is free, and still comes off the win" {
+  var player = Player.start(1, 10)
+  shrink_unaided(edit player)
+  dead_end = player.press("h")
+  expect dead_end.contains(each("5×5", "Dead end", "Hints -70\n"))
+  expect player.press("ry").contains("7×7")
+  shrink_unaided(edit player)
+  expect player.press("h") == dead_end and player.press("ky").contains("+20 points")
 }
 
 test "hints don't change the tangles that a seed deals, or what q does" {

@@ -25,7 +25,8 @@ const bindings: List<(Key, Action)> = [
   (:backspace, :undo),
   (:char('h'), :ask_for_hint),
   (:char('k'), :ask_to_call),
-  (:char('y'), :confirm_call),
+  (:char('r'), :ask_to_restart),
+  (:char('y'), :confirm),
   (:char('n'), :dismiss),
   (:escape, :dismiss),
   (:enter, :next_tangle),
@@ -101,6 +102,10 @@ fn status(app: App) -> Run {
 
   if app.mode is :confirming_quit {
     return Run { text: "Press q again to quit.", style: board.cursor_style }
+  }
+
+  if app.mode is :confirming_restart {
+    return Run { text: "Start this tangle over? Press y or n.", style: board.cursor_style }
   }
 
   round = app.game.round

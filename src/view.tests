@@ -5,6 +5,7 @@ import ./alexander { fingerprint }
 import ./app { expect_nearest }
 import ./game { Game, Level, skip_ahead }
 import ./grid { Axis, Grid, Line, Move, Spot, Way }
+import ./hint { shrink_unaided }
 import ./picture { Picture, red }
 import ./puzzle { Puzzle, with_answer_of }
 import ./round { Round }
@@ -269,7 +270,7 @@ test "one space too many says that the square is as small as it gets" {
 test "a call counts only when y follows k" {
   var player = Player.new(scrambled(:trefoil))
   expect player.press("k").contains("Call it a knot?")
-  _ = player.press(each("n", "u", up, "\r") + "y")
+  _ = player.press(each("n", "u", "r", up, "\r") + "y")
   expect player.app.game.round.outcome == :open
   expect player.press("ky").contains("Right, it's a trefoil knot! +70 points")
 }
@@ -372,7 +373,7 @@ test "undo takes back every move after any verdict, from any screen" {
     _ = player.press(player.keys_for(move))
   }
 
-  keys = each("", "v", "?", "k") + each("u", "\x7f")
+  keys = each("", "v", "?", "k", "r") + each("u", "\x7f")
   for cord in reverse cords {
     expect player.press(keys).contains(verdict) and player.app.cord_on_show() == cord
   }
@@ -450,7 +451,7 @@ test "on any screen, q asks just when there's something to lose" {
   (keys, has_something_to_lose) =
     each(("", false), ("Wu", false), ("W", true), ("ky", true), ("ky\r", true))
   var player = Player.start(1, 1, each((80, 24), (40, 12)))
-  _ = player.press(keys + each("", "?", "v", "k", "\r?"))
+  _ = player.press(keys + each("", "?", "v", "k", "r", "\r?"))
   if has_something_to_lose { player.expect_q_to_ask() }
   _ = player.press("q")
   expect player.session.has_quit()
@@ -466,6 +467,100 @@ test "after one q, every other key does just what it would have done" {
     expect asked.press_key(key).runs() == unasked.press_key(key).runs()
     expect not asked.session.has_quit()
   }
+}
+
+const restart_question = "Start this tangle over? Press y or n."
+
+test "r asks first, and y brings back the opening screen, with no moves to undo" {
+  var player = Player.start(1, 4)
+  opening = player.look()
+  before = player.press("WD" + left).lines()
+  changed = player.press("r").lines().filter(line => not before.has(line))
+  expect changed.map(line => line.trim()) == [restart_question]
+  expect player.press_key(:char('y')).runs() == opening.runs()
+  expect player.app.cursor == Spot { column: 3, row: 3 }
+  expect player.press("u").contains("There are no moves to undo.")
+}
+
+test "once n has withdrawn the question, y does nothing, and u after r undoes a move" {
+  var player = Player.start(1, 4)
+  opening = player.press("")
+  rolled = player.press("W")
+  expect player.press("rn") == rolled and player.press("y") == rolled
+  expect player.press("ru") == opening
+}
+
+test "after r, every key but y does just what it would have done, and so does a y after that" {
+  opening = each("", "WD", "WDky")
+  for (key, action) in bindings {
+    if action is :confirm { continue }
+    var asked = Player.start(1, 4), unasked = Player.start(1, 4)
+    _ = asked.press(opening + "r")
+    _ = unasked.press(opening)
+    expect asked.press_key(key).runs() == unasked.press_key(key).runs()
+    expect asked.session.has_quit() == unasked.session.has_quit()
+    expect asked.press("y") == unasked.press("y")
+  }
+}
+
+test "r ends the help, a replay, a notice or a question, and its own can be read whole" {
+  (opening, interruption) =
+    each(("", "?"), ("Wky", "v"), ("", " "), ("W", "k"), ("W", "q"), ("W", "r"))
+  size = each((80, 24), (40, 12))
+  var player = Player.start(1, 10, size), interrupted = Player.start(1, 10, size)
+  screen = interrupted.press(opening + interruption + "r")
+  expect screen.contains(restart_question) and screen == player.press(opening + "r")
+
+  // Neither time nor a key that isn't the game's withdraws it.
+  interrupted.session.advance(1h)
+  expect interrupted.press("x") == screen
+}
+
+test "y answers only the later of r and k" {
+  var player = Player.start(1, 4)
+  opening = player.press("")
+  expect player.press("Wkry") == opening and opening.contains("Score 0")
+  expect player.press("Wrky").contains(each("Wrong, it's a plain loop.", "Score -70"))
+  expect player.app.game.round.moves == [:roll(:row, :back)]
+}
+
+test "rows removed before starting over earn nothing, and the next tangle is the same" {
+  var player = Player.start(1, 10), steady = Player.start(1, 10)
+  shrink_unaided(edit player)
+  expect player.press("").contains("5×5") and player.press("ryky").contains("+70 points")
+  next = player.press("\r")
+  expect next == steady.press("ky\r") and next.contains(each("8×8", "Level 2   Score 70"))
+  expect player.app.game.round.puzzle.shape == :figure_eight
+
+  // It's this tangle that starts over now, with the level and the score as they are.
+  expect player.press("WDry") == next
+  player.expect_q_to_ask()
+}
+
+test "after the verdict, starting over puts the cord back, but the tangle can't score again" {
+  (seed, call, verdict) = each(
+    (4, "", "you untied it! +120 points"),
+    (4, "ky", "Wrong, it's a plain loop. -70 points"),
+    (10, "ky", "Right, it's a trefoil knot! +70 points"),
+  )
+  var player = Player.start(1, u64(seed))
+  dealt = (copy player.app.cord(), player.app.cursor)
+  _ = player.press(call)
+  shrink_unaided(edit player)
+  score = player.app.game.score()
+  expect player.press(each("", "v") + "ry").contains(verdict)
+  expect (player.app.cord_on_show(), player.app.cursor) == dealt
+  expect player.press("u").contains("There are no moves to undo.")
+  player.expect_q_to_ask()
+
+  shrink_unaided(edit player)
+  expect player.press("ky").contains(verdict) and player.press("\r").contains("Score {score}\n")
+}
+
+test "one q quits once the first tangle has been started over" {
+  var player = Player.start(1, 4)
+  _ = player.press("Wryq")
+  expect player.session.has_quit()
 }
 
 test "whatever is pressed, the verdict fits the cord, and undo reaches the start" (
@@ -531,7 +626,7 @@ fn Twins.press(edit self, keys: Str) {
 
 test "no key gives the answer away before the verdict, whatever is on the screen" {
   (puzzle, other) = (scrambled(:plain_loop), scrambled(:trefoil))
-  for opening in ["", "W", "k", "?", "Wq", " "] {
+  for opening in ["", "W", "k", "Wr", "?", "Wq", " "] {
     for (key, _) in bindings {
       var twins = Twins.new(puzzle, other)
       twins.press(opening)
