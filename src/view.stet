@@ -178,14 +178,16 @@ fn how_to_make(move: Move) -> Str {
   }
 }
 
+// Each group takes one line at 80 columns and two at 40. Any more would come out of the board.
 fn key_rows(app: App) {
   key_row([
     ("arrows", "select"),
     ("w s", "slide row"),
     ("a d", "slide column"),
     ("W A S D", "roll"),
+    ("u", "undo"),
   ])
-  var keys: List<(Str, Str)> = [("space", "remove kink"), ("u", "undo"), ("h", "hint")]
+  var keys: List<(Str, Str)> = [("space", "remove kink"), ("h", "hint"), ("r", "restart")]
   if app.game.round.outcome is :open {
     keys.push(("k", "it's a knot!"))
   } else {
