@@ -17,12 +17,12 @@ const blocks: List<Block> = [
     "Slide the selected row up or down, or the column left or right. "
       + "It swaps with its neighbor, unless their runs hook each other:",
   ),
-  :blank,
   :pictures,
   :blank,
   :entry("W S A D", "Roll the grid, which carries one edge around to the other side."),
   :entry("space", "Remove the nearest kink, which is a run just one step long."),
   :entry("u", "Undo a move, at any time."),
+  :entry("r", "Start this tangle over, for free. Bought hints and any verdict stay."),
   :entry(
     "h",
     "Get a hint, which marks the next kink with dashes. Hints come off a win, but leave at least "

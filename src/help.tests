@@ -11,6 +11,7 @@ const every_word = """
   W S A D Roll the grid, which carries one edge around to the other side.
   space Remove the nearest kink, which is a run just one step long.
   u Undo a move, at any time.
+  r Start this tangle over, for free. Bought hints and any verdict stay.
   h Get a hint, which marks the next kink with dashes. Hints come off a win, but leave at least 10.
   A swap or a roll costs 10, once for each cord.
   The first dead end costs 10 for each row that the tangle began with.
