@@ -16,9 +16,10 @@ pub type Outcome =
   | miscalled
 
 // `stages` begins with the tangle, and `moves[i]` leads from stage `i` to stage `i + 1`.
+// The grids are frozen so that copies share them, since term_ui copies the state at every key.
 pub type Round {
-  pub readonly puzzle: Puzzle,
-  pub readonly stages: List<Grid>,
+  pub readonly puzzle: Frozen<Puzzle>,
+  pub readonly stages: List<Frozen<Grid>>,
   pub readonly moves: List<Move> = [],
   pub readonly outcome: Outcome = :open,
   pub readonly hint_costs: Size = 0,
@@ -56,7 +57,7 @@ pub type Round {
 
 pub fn Round.new(take puzzle: Puzzle) -> Round {
   proof square_never_balances(puzzle.tangle())
-  Round { stages: [puzzle.tangle()], puzzle }
+  Round { stages: [Frozen.of(puzzle.tangle())], puzzle: Frozen.of(puzzle) }
 }
 
 pub fn Round.cord(self) -> read Grid { @stages[@moves.size] }
@@ -77,7 +78,7 @@ pub fn Round.play(edit self, move: Move) -> Bool {
   }
 
   if @outcome is :open and cord.size() == smallest_size { @outcome = :untied }
-  @stages.push(cord)
+  @stages.push(Frozen.of(cord))
   @moves.push(move)
   true
 }

@@ -51,7 +51,7 @@ test "starting over leaves nothing to undo, and the rows removed before it earn 
 test "a hint is free for a cord that's drawn like one that was paid for" {
   var round = Round.new(scrambled(:plain_loop))
   hint = round.take_hint()
-  round.stages[0] = retraced(round.cord(), 3, each(false, true))
+  round.stages[0] = Frozen.of(retraced(round.cord(), 3, each(false, true)))
   expect round.take_hint() == hint and round.hint_costs == 10
 }
 

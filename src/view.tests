@@ -564,6 +564,16 @@ test "after the verdict, starting over puts the cord back, but the tangle can't 
   expect player.press("ky").contains(verdict) and player.press("\r").contains("Score {score}\n")
 }
 
+test "the largest tangle starts over after a thousand moves, scrolled as it was at first" {
+  set_time_limit(120s)
+  var player = Player.start(100, 1)
+  opening = player.look().runs()
+  for _ in 0..1000 { player.app.act(:roll(:column, :on)) }
+  expect player.look().runs() != opening
+  _ = player.press("ry")
+  expect player.look().runs() == opening
+}
+
 test "one q quits once the first tangle has been started over" {
   var player = Player.start(1, 4)
   _ = player.press("Wryq")

@@ -25,6 +25,14 @@ def wait_for(text):
 try:
     wait_for("106×106")
 
+    # Spaces that are on the screen already aren't sent again, so these wait for single words.
+    os.write(terminal, b"D" * 1000 + b"r")
+    wait_for("over?")
+    asked = time.monotonic()
+    os.write(terminal, b"y")
+    wait_for("loop?")
+    assert time.monotonic() - asked < 1, "starting over took more than a second"
+
     # This tangle begins with a kink, so the hints after it's gone are the ones that need a search.
     asked = time.monotonic()
     os.write(terminal, b"h" + b" " * 10 + b"h")
