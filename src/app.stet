@@ -149,12 +149,18 @@ pub fn App.act(edit self, action: Action) {
       and @game.score() == (old @game).score()
   }
 
+  // **Starting over never refunds a hint,** or forgets what was paid for.
+  claim if is_restart { @game.round.has_same_hints_as(was) }
+
   // A tangle is left only once it's settled, and from then until it's left, the score stands.
   claim if was.outcome is :open or action is not :next_tangle {
     @game.round.puzzle == was.puzzle and @game.level == old @game.level
   }
 
   claim if was.outcome is not :open { @game.score() == (old @game).score() }
+
+  // **Starting over never changes which tangles come next.** Only going on to one moves the dealer.
+  claim if action is not :next_tangle { @game.deals_like(old @game) }
 
   // **Opening the help and closing it change nothing in the game.** It opens at its top.
   spec was_reading = old @mode is :reading_help(_)
@@ -240,6 +246,7 @@ fn App.watch_answer(edit self) {
 // Shows the answer's next move. The player's own cord is left as it is.
 pub fn App.step_answer(edit self) {
   claim @game.round == old @game.round and @game.score() == (old @game).score()
+  claim @mode == old @mode or @mode is :watching(_)
 
   if @mode is :watching(stage) and stage > 0 { @mode = :watching(stage - 1) }
 }

@@ -30,6 +30,11 @@ pub fn Game.new(level: Level, seed: u64) -> Game {
 
 pub fn Game.score(self) -> Int { @earlier_points + @round.points() }
 
+// Whether the two have all that `deal_round` goes by in common.
+pub spec fn Game.deals_like(self, other: Game) -> Bool {
+  @level == other.level and identical(@rng, other.rng)
+}
+
 // Deals the next tangle, which is bigger after a win. Returns false if this one isn't settled.
 pub fn Game.advance(edit self) -> Bool {
   claim result == (old @round.outcome is not :open)

@@ -100,12 +100,16 @@ pub fn Round.restart(edit self) {
   claim @cord() == @puzzle.tangle() and @moves.size == 0
 
   // Any verdict stands, and the hints that were bought stay bought.
-  claim @outcome == old @outcome and @hint_costs == old @hint_costs
-  claim @paid_drawings == old @paid_drawings
-  claim @has_paid_for_dead_end == old @has_paid_for_dead_end
+  claim @outcome == old @outcome and @has_same_hints_as(old self)
 
   @stages.truncate(1)
   @moves.clear()
+}
+
+pub spec fn Round.has_same_hints_as(self, other: Round) -> Bool {
+  @hint_costs == other.hint_costs
+    and @paid_drawings == other.paid_drawings
+    and @has_paid_for_dead_end == other.has_paid_for_dead_end
 }
 
 pub fn Round.call_knot(edit self) {
