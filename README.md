@@ -22,6 +22,7 @@ To build it and play, in a terminal that's at least 40 by 12, and best at 80 by 
 | `W` `A` `S` `D` | Roll the grid, which carries an edge around to the opposite side |
 | space | Remove the nearest kink, which is a run one step long, drawn in green |
 | `u` or Backspace | Undo a move |
+| `r`, then `y` | Start this tangle over |
 | `h` | Get a hint, which may cost points |
 | `k`, then `y` | Call it a knot |
 | `v`, Enter | After the verdict, watch the answer or go on to the next tangle |
@@ -34,10 +35,12 @@ A grid that's too large for the terminal scrolls with the cursor, but the replay
 
 A win earns 10 points for each row that the tangle began with, and 10 more for each row that you removed. A wrong call costs 10 for each row that it began with, and the next tangle is the same size.
 
+Starting over is free, and puts the cord and the cursor back as they were dealt, with no moves to undo. Rows that you removed before it earn nothing, and hints that you bought stay bought. After the verdict it still puts the cord back, but the verdict and its points stand, since a tangle scores only once.
+
 ## Hints
 `h` gives the first move of a shortest way to a kink. It names the key, puts the cursor where that key works, and marks the run that will become the kink with dashes. If there's a kink already, it puts the cursor on one. If no moves lead to a kink, it says "Dead end", and you still have to call the knot.
 
-Up to 16 by 16, which is level 10, there's always an answer. On a larger grid the search may give up and say "No hint found.", and it never says "Dead end".
+Up to 16 by 16, which is level 10, there's always an exact answer, even if it's late. On a larger grid the search may give up and say "No hint found.", and it never says "Dead end".
 
 A hint that gives a swap or a roll costs 10, once for each cord. The first dead end in a tangle costs 10 for each row that it began with. Other hints are free, and so are all hints after the verdict. They come off what the tangle pays if you win it, but a win is always worth at least 10. A wrong call costs no more for them.
 
@@ -49,13 +52,15 @@ These hold for grids of every size.
 - Only a run one step long can be removed as a kink. A swap exchanges two runs, a roll carries one around, and a removal joins the two lines at the kink's ends. Every other run stays between the same strands.
 - **A "plain loop" can be undone.** Allowed moves lead from its tangle to the square, and undo can always get you back to that tangle.
 - **A "knot" can't be undone.** No allowed moves take it to the square, however many you make. Each known knot has a Fox coloring, no move gains or loses one, and the square has none. The proof starts in src/knots/knotted.stet.
-- A slide, a roll or a removal makes that one move, or is refused with a notice. A removal fails only on the square, or if no run is one step long. Nothing else changes your cord, except undo and going on to the next tangle. The cursor is always on the grid.
+- A slide, a roll or a removal makes that one move, or is refused with a notice. A removal fails only on the square, or if no run is one step long. Nothing else changes your cord, except undo, starting over and going on to the next tangle. The cursor is always on the grid.
 - Undo takes back the last move whenever there is one, on every screen and after any verdict.
 - A refused move changes nothing. For a swap, the strands that are named as in the way are the two runs and the two that hook them. For a run that's too long to be a kink, they're it and the lines between its ends.
 - A tangle is settled only by reaching the square, which wins, or by a confirmed call, which wins exactly when it's a knot. A confirmed call always settles it. The first verdict stands, and the answer can't be replayed before it.
 - A win earns at least 10 points, and a wrong call costs 10 for each row that the tangle began with, whatever hints you took. Nothing that you do after the verdict changes them, and going on to the next tangle keeps the score.
 - Each win raises the level by one, and the next tangle has at least six more rows than its level.
 - **Quitting once never loses a move, a verdict, a level or a score.** It ends the game only on the first tangle, with no verdict and no move to undo. At any other time it asks, quitting again ends the game, and any other action withdraws the question.
+- **Starting over gives you exactly the tangle that was dealt,** with the cursor in its middle and no moves to undo. It happens just when you ask for it and then confirm. Asking changes nothing in the game, and any other action withdraws the question.
+- **Starting over never refunds a hint,** or forgets a cord or a dead end that you paid for. It doesn't change the verdict, the score, the level or the random numbers that later tangles are dealt from.
 - Opening the help, scrolling it and going back change nothing in the game, and don't move the cursor. It opens at its top.
 - **Asking for a hint never changes your cord, what undo will do, the verdict or the score.** The hint is worked out from the cord alone. Only a hint adds to a tangle's total for hints, nothing takes from it, it stands after the verdict, and the next tangle starts with none.
 - If there's a kink, the hint selects one. If it gives a swap, the cursor is on the line that makes that swap. That a hint's swap or roll is allowed is checked on every call.
@@ -69,6 +74,7 @@ The proofs stop at the game's state, and don't reach the keys or the screen, apa
 - The picture, with the vertical strand on top, and the highlights and their colors, which the tests read back off the screen.
 - That each key does its job, and that the keys can make the moves that solve a loop. That Space takes the nearest kink, and that the cursor stays with its strands.
 - That the question before quitting is shown, and that the up and down arrows only scroll the help, at any size.
+- That only `r` and then `y` start over, that the question is shown, and that the next tangle is the same as without it. That before the verdict the whole screen is then as it was dealt, apart from the hints' total, and within a second at level 100.
 - That every word and picture of the help can be read from 40 by 12 up, and that each key under the board is on one line with its meaning. The tests read them back at every width from 40 to 100, and the help at other heights and at random sizes too.
 - That you never need undo to solve a loop, on random grids of up to 9 by 9. Beyond that, it rests on Dynnikov's theorem (2006), that these moves shrink any plain loop from any position.
 - That a hint's way is a shortest one, and that following it brings the marked run one move nearer. The tests compare it with trying every move, on grids of up to 10 by 10 and on five hard ones of 16 by 16.
