@@ -48,23 +48,24 @@ A hint that gives a swap or a roll costs 10, once for each cord. The first dead 
 These hold for grids of every size.
 
 - The cord is one closed loop. Each row and column has just two corners, and its run goes from one to the other.
-- Neighbors may swap exactly when their runs are nested or clear. On any grid larger than the square, two such runs, pictured as arches, pass without touching, except where the cord already joins them.
+- **No swap passes the cord through itself.** Neighbors may swap exactly when their runs are nested or clear. The proof pictures the two runs as arches, which pass each other and touch only where the cord already joins them. It leaves out the square, which a swap just turns over.
 - Only a run one step long can be removed as a kink. A swap exchanges two runs, a roll carries one around, and a removal joins the two lines at the kink's ends. Every other run stays between the same strands.
 - **A "plain loop" can be undone.** Allowed moves lead from its tangle to the square, and undo can always get you back to that tangle.
-- **A "knot" can't be undone.** No allowed moves take it to the square, however many you make. Each known knot has a Fox coloring, no move gains or loses one, and the square has none. The proof starts in src/knots/knotted.stet.
-- A slide, a roll or a removal makes that one move, or is refused with a notice. A removal fails only on the square, or if no run is one step long. Nothing else changes your cord, except undo, starting over and going on to the next tangle. The cursor is always on the grid.
+- **A "knot" can't be undone.** No allowed moves take it to the square, however many you make. Each of the game's knots can be colored in a way that the square can't (a Fox coloring), and no move changes that. The proof starts in src/knots/knotted.stet.
+- A slide, a roll or a removal makes one allowed move, or is refused. A removal fails only on the square, or if no run is one step long. That a slide takes the selected line the way you asked is only tested.
+- Only those moves, undo, starting over and going on to the next tangle change your cord. The cursor is always on the grid.
 - Undo takes back the last move whenever there is one, on every screen and after any verdict.
-- A refused move changes nothing. For a swap, the strands that are named as in the way are the two runs and the two that hook them. For a run that's too long to be a kink, they're it and the lines between its ends.
+- A refused move changes nothing. The strands in the way of a swap are its two runs and the two that hook them. Those in the way of a removal are the run that's too long and the lines between its ends.
 - A tangle is settled only by reaching the square, which wins, or by a confirmed call, which wins exactly when it's a knot. A confirmed call always settles it. The first verdict stands, and the answer can't be replayed before it.
-- A win earns at least 10 points, and a wrong call costs 10 for each row that the tangle began with, whatever hints you took. Nothing that you do after the verdict changes them, and going on to the next tangle keeps the score.
-- Each win raises the level by one, and the next tangle has at least six more rows than its level.
+- A win earns at least 10 points, and a wrong call costs 10 for each row that the tangle began with, whatever hints you took. Nothing that you do after the verdict changes them, and going on to the next tangle keeps the score. That the score is the sum of these points is only tested.
+- Going on after a win raises the level by one, and after a wrong call it stays. The next tangle has at least six more rows than its level.
 - **Quitting once never loses a move, a verdict, a level or a score.** It ends the game only on the first tangle, with no verdict and no move to undo. At any other time it asks, quitting again ends the game, and any other action withdraws the question.
 - **Starting over gives you exactly the tangle that was dealt,** with the cursor in its middle and no moves to undo. It happens just when you ask for it and then confirm. Asking changes nothing in the game, and any other action withdraws the question.
 - **Starting over never refunds a hint,** or forgets a cord or a dead end that you paid for. It doesn't change the verdict, the score, the level or the random numbers that later tangles are dealt from.
 - Opening the help, scrolling it and going back change nothing in the game, and don't move the cursor. It opens at its top.
 - **Asking for a hint never changes your cord, what undo will do, the verdict or the score.** The hint is worked out from the cord alone. Only a hint adds to a tangle's total for hints, nothing takes from it, it stands after the verdict, and the next tangle starts with none.
 - If there's a kink, the hint selects one. If it gives a swap, the cursor is on the line that makes that swap. That a hint's swap or roll is allowed is checked on every call.
-- **No allowed moves lead from a "Dead end" to a kink,** however many you make. It's never said beyond 16 by 16, and "No hint found." is said only beyond that.
+- **No allowed moves lead from a "Dead end" to a kink,** however many you make. It's never said beyond 16 by 16, and "No hint found." is said only beyond that. That a dead end is always a knot is only tested.
 
 The proofs stop at the game's state, and don't reach the keys or the screen, apart from the arithmetic that scrolls to a strand in the way. They also don't rule out a crash, or show that dealing a tangle or looking for a hint ends.
 
