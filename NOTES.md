@@ -1,8 +1,5 @@
 # Notes
 
-## Open question
-- Should starting over after the verdict let me play for points again? It doesn't, since a tangle scores only once (rule 7), and by then I've been told the answer. `r` `y` still puts the cord and the cursor back, with no moves to undo. But the verdict and its points stand, and its line stays under the board in place of the opening line, which would invite a call that I can't make.
-
 ## Rules that must always hold
 1. No move that I'm allowed to make passes the cord through itself.
 2. The cord is always one closed loop, with one run in each row and column, and the vertical strand on top.
@@ -20,6 +17,9 @@
 14. Starting over gives me exactly the tangle that was dealt, and never changes which tangles come after it.
 15. Starting over never refunds a hint.
 16. Nothing starts a tangle over but `r` and then `y`.
+17. Until the verdict, tangles that were dealt with the same drawing look the same after the same keys, colors included.
+18. From 40 by 12 up, I can bring every part of the replay's grid into view, and doing so changes nothing in my game.
+19. A plain arrow key never moves the cord, however slowly it arrives.
 
 ## Other rules
 - The first tangle is 7 by 7, and there's no last level. `--level` takes 1 to 100.
@@ -32,7 +32,10 @@
 - A tangle can't be skipped. The cord can still be moved after the verdict, but untying it after a wrong call isn't a win.
 - The score can go below zero. Nothing is saved, and the level and the score are printed on the way out.
 - A grid that's too large for the terminal scrolls with the cursor. After a refusal, it scrolls to the strands in the way until the next key. If they're too far apart to fit, it shows those nearest to the cursor.
-- The replay of the answer doesn't scroll. It shows the middle of a grid that doesn't fit, and an arrow stops it.
+- The replay opens on the grid's middle. The arrows scroll it a row or a column at a time, as far as the grid's edges, and never close it or move my cursor. As the grid shrinks, the view keeps its distance from the middle, until it meets an edge. A grid that fits is shown whole, and doesn't scroll.
+- A replay of up to 120 moves plays four a second, and a longer one takes about 30 seconds.
+- The cord shades along its length, starting at the left end of the top row as it was dealt. A strand keeps its shade through a swap or a roll, and removing a kink spreads the shades over the strands that are left.
+- Esc, then `[` or `O`, then `A`, `B`, `C` or `D`, with no other key between them, is that arrow, however long the gaps, and even if I typed them myself.
 - One `q` quits only on the first tangle since the program started, with no verdict and no move to undo. At any other time it leaves the replay or the help, and asks for a second `q`. Any other of the game's keys withdraws the question and does its usual job. Ctrl-C never asks.
 - From 40 by 12 up, a key under the board and its meaning stay on one line.
 - The help's sentences flow to the width, and its three pictures stand side by side only as far as they fit, each whole above its label. Below 40 by 12 it may be cut off, but nothing crashes.
@@ -43,5 +46,6 @@
 - Cords that are drawn the same are the same cord, however I reached them, so they get the same hint and I pay for it once.
 - Undo doesn't take back a hint or refund it, and a dead end doesn't settle the tangle. A hint that I've paid for doesn't make `q` ask.
 - `r` asks even if I've made no move, and a second `r` asks again. A key that isn't one of the game's leaves the question up.
+- Starting over after the verdict doesn't let me play for points again. It puts the cord and the cursor back, but the verdict and its points stand, and its line stays under the board in place of the opening line.
 - Undo can't take back starting over, or reach the moves from before it. So on the first tangle, with no verdict, one `q` then quits.
 - From 40 columns up, the header keeps the level, the score and the hints' total whole. The title gives way first, and then the size. The total is all that I've been charged in this tangle, even where the least that a win pays, or a wrong call, leaves some of it unpaid.

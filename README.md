@@ -29,6 +29,8 @@ To build it and play, in a terminal that's at least 40 by 12, and best at 80 by 
 | `?` | Help, which the up and down arrows scroll |
 | `q` | Quit. If there's anything to lose, press it twice |
 
+The first two levels are a warm-up. They have few tangles, and a practiced eye can often guess the answer from the drawing.
+
 A refused move shows the strands in the way as red double lines.
 
 A grid that's too large for the terminal scrolls with the cursor, but the replay of the answer shows only its middle. At 80 by 24, that's from level 15 on.
