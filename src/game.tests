@@ -41,3 +41,22 @@ test "a tangle whose answer has been given away isn't dealt again" {
     expect game.advance()
   }
 }
+
+test "each seed deals the drawings that it always has" {
+  var digest = 0
+  for level in [1, 2, 4, 10] {
+    for seed in 1..=10 {
+      var game = Game.new(level, u64(seed))
+      for _ in 0..2 {
+        for run in game.round.cord().drawing() {
+          digest = (digest * 1000 + run.low * 20 + run.high) % 1_000_000_007
+        }
+
+        game.round.call_knot()
+        expect game.advance()
+      }
+    }
+  }
+
+  expect digest == 260_968_422
+}
