@@ -91,7 +91,7 @@ test "cords that are drawn alike get the same hint" {
 fn words_of(screen: Str) -> Text { screen.words().list().join(" ") }
 
 // The key that the hint on this screen says to press.
-fn named_key(screen: Str) -> Text? {
+pub fn named_key(screen: Str) -> Text? {
   name = try words_of(try screen.cut_text("Hint: press ").1).words().first()
   if name == "space" { " " } else { name }
 }

@@ -5,7 +5,7 @@ import ./alexander { fingerprint }
 import ./app { expect_nearest }
 import ./game { Game, Level, skip_ahead }
 import ./grid { Axis, Grid, Line, Move, Spot, Way }
-import ./hint { shrink_unaided }
+import ./hint { named_key, shrink_unaided }
 import ./picture { Picture, red }
 import ./puzzle { Puzzle, with_answer_of }
 import ./round { Round }
@@ -670,4 +670,26 @@ test "no run of keys gives the answer away" (shape: Shape, other: Shape, choices
   for choice in choices.first_items(30) {
     if twins.is_playing() { twins.press_key(bindings[choice % bindings.size].0) }
   }
+}
+
+// Two players who give different seeds.
+fn Twins.start(level: Level, seed: u64, other_seed: u64) -> Twins {
+  var twins = Twins { first: Player.start(level, seed), second: Player.start(level, other_seed) }
+  twins.compare()
+  twins
+}
+
+test "seeds 20 and 23 deal the same drawing, and have the same colors after the same keys" {
+  var twins = Twins.start(1, 20, 23)
+  expect twins.first.app.cord().drawing().map(run => (run.low, run.high))
+    == [(1, 4), (0, 5), (2, 6), (1, 3), (0, 4), (3, 6), (2, 5)]
+
+  for key in ["D", "W"] { twins.press(key) }
+  while twins.first.app.cord().size() == 7 {
+    twins.press("h")
+    twins.press(named_key(twins.first.press("")) else panic("no key is named"))
+  }
+
+  for key in ["u", "r", "y"] { twins.press(key) }
+  expect twins.is_playing()
 }
