@@ -1,5 +1,6 @@
 // A run of rounds, with the level and the score.
 import random { Rng }
+import ./grid { starts_at_top_left }
 import ./round { Round }
 import ./scramble
 
@@ -23,6 +24,9 @@ fn deal_round(level: Level, edit rng: Rng) -> Round {
 
 pub fn Game.new(level: Level, seed: u64) -> Game {
   claim result.is_first_round and result.starting_level == level
+
+  // **A tangle holds nothing that its drawing doesn't show.**
+  claim starts_at_top_left(result.round.cord())
 
   var rng = random.new(seed)
   Game { round: deal_round(level, edit rng), level, starting_level: proof_only(level), rng }
@@ -48,7 +52,7 @@ pub fn Game.advance(edit self) -> Bool {
     @round.cord().size() >= 6 + @level and @round.outcome is :open
   }
 
-  claim if result { @round.hint_costs == 0 }
+  claim if result { @round.hint_costs == 0 and starts_at_top_left(@round.cord()) }
 
   if @round.outcome is :open { return false }
   @is_first_round = false

@@ -117,6 +117,12 @@ pub fn Grid.drawing(self) -> List<Run> {
   List.filled_by(@size(), place => @run(Line { axis: :row, place }))
 }
 
+// Whether the cord begins at the left end of its top row, and sets off along it. A drawing can be
+// traced like that in only one way, so such a grid holds nothing that its drawing doesn't show.
+pub spec fn starts_at_top_left(cord: Grid) -> Bool {
+  cord.rows.places[0] == 0 and cord.columns.places[0] < cord.columns.places[1]
+}
+
 pub fn Run.length(self) -> Int { @high - @low }
 
 // Whether the run passes this place on its way from one end to the other.

@@ -64,6 +64,11 @@ pub fn Picture.ends(self, line: Line) -> (Line, Line) {
   (first, last)
 }
 
+// The color of a strand, away from its corners.
+pub fn Picture.color_of(self, line: Line) -> Color {
+  (@cells.first_where(cell => @lines_of(cell) == [line]) else panic("it's all corners")).color
+}
+
 pub fn Picture.expect_cord(self, cord: Grid) {
   expect @rows.size == cord.size() and @columns.size == cord.size()
   for place in 0..cord.size() {

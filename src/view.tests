@@ -1,6 +1,6 @@
 // A Session runs the view with no terminal.
 import random
-import extra/tui { Frame }
+import extra/tui { Color, Frame }
 import ./alexander { fingerprint }
 import ./app { expect_nearest }
 import ./game { Game, Level, skip_ahead }
@@ -692,4 +692,51 @@ test "seeds 20 and 23 deal the same drawing, and have the same colors after the 
 
   for key in ["u", "r", "y"] { twins.press(key) }
   expect twins.is_playing()
+}
+
+test "any seeds that deal the same drawing look the same after the same keys" {
+  level = each(1, 2)
+  var first_seeds = Map<List<grid.Run>, u64>(), pairs = 0, rng = random.new(1)
+  for seed in 1..=200 {
+    drawing = Game.new(level, u64(seed)).round.cord().drawing()
+    first_seed = first_seeds.get_or_insert(drawing, u64(seed))
+    if first_seed == u64(seed) { continue }
+
+    pairs += 1
+    var twins = Twins.start(level, first_seed, u64(seed))
+    for _ in 0..8 {
+      if twins.is_playing() { twins.press_key(bindings[rng.below(bindings.size)].0) }
+    }
+  }
+
+  expect pairs > 0
+}
+
+test "a roll carries each column's shade along with its strand" {
+  var player = Player.start(1, 20)
+  before = Picture(player.look())
+  after = Picture(player.press_key(:char('D')))
+  shades = List.filled_by(7, place => before.color_of(column(place)))
+  expect Set.of(shades).size == 7
+  expect List.filled_by(7, place => after.color_of(column(place))) == shades[6..] + shades[..6]
+}
+
+test "a strand keeps its shade through any swap or roll" (seed: u64) {
+  var player = Player.start(2, seed), rng = random.new(seed)
+  var shades = Map<(Axis, Size), Color>()
+  for _ in 0..12 {
+    picture = Picture(player.press_key(:char("wsadWSAD".char_list()[rng.below(8)])))
+    cord = player.app.cord()
+    for axis in Axis.all {
+      for strand, place in cord.order(axis).places {
+        line = Line { axis, place }
+        is_picked_out = player.app.cursor.line(axis) == line
+          or cord.kinks().has(line)
+          or player.app.in_the_way().has(line)
+        if is_picked_out { continue }
+        expect shades.get_or_insert((axis, strand), picture.color_of(line))
+          == picture.color_of(line)
+      }
+    }
+  }
 }
