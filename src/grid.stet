@@ -4,6 +4,7 @@
 // and so on, until its last row leads back to its first column. So it can only be one closed loop.
 // Crossings aren't stored, since the vertical strand is always on top.
 import ./order { Order }
+import ./tracing { tracing_keeps_drawing }
 
 pub table Axis | across: Axis {
   row          | :column
@@ -117,10 +118,32 @@ pub fn Grid.drawing(self) -> List<Run> {
   List.filled_by(@size(), place => @run(Line { axis: :row, place }))
 }
 
+pub spec fn are_drawn_alike(a: Grid, b: Grid) -> Bool {
+  a.size() == b.size() and every column in 0..a.size() {
+    every row in 0..a.size() { is_corner(a, column, row) == is_corner(b, column, row) }
+  }
+}
+
 // Whether the cord begins at the left end of its top row, and sets off along it. A drawing can be
 // traced like that in only one way, so such a grid holds nothing that its drawing doesn't show.
 pub spec fn starts_at_top_left(cord: Grid) -> Bool {
   cord.rows.places[0] == 0 and cord.columns.places[0] < cord.columns.places[1]
+}
+
+// The same drawing, traced from the left end of its top row.
+pub fn Grid.retraced(self) -> Grid {
+  claim starts_at_top_left(result) and are_drawn_alike(result, self)
+
+  top = @rows.index_of(0)
+  left = @columns.index_of(@run_at(:row, top).low)
+  is_backward = left != top
+  cord = Grid {
+    columns: @columns.traced_from(left, is_backward),
+    rows: @rows.traced_from(top, is_backward),
+  }
+
+  proof tracing_keeps_drawing(cord, self, left, top, is_backward)
+  cord
 }
 
 pub fn Run.length(self) -> Int { @high - @low }

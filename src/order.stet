@@ -33,6 +33,31 @@ pub fn Order.index_of(self, place: Size) -> Size {
   @places.find(place) else panic("the cord visits every line")
 }
 
+// The index that's `steps` along a cord of `size` lines from `first`.
+pub spec fn reached(first: Int, steps: Int, is_backward: Bool, size: Int) -> Int {
+  index = if is_backward { first - steps } else { first + steps }
+  if index < 0 { index + size } else if index >= size { index - size } else { index }
+}
+
+pub spec fn is_traced_from(traced: Order, order: Order, first: Size, is_backward: Bool) -> Bool {
+  first < order.size() and traced.size() == order.size() and every steps in 0..order.size() {
+    traced.places[steps] == order.places[reached(first, steps, is_backward, order.size())]
+  }
+}
+
+// The same lines, for a cord that's traced from its line at `first`, and perhaps the other way.
+pub fn Order.traced_from(self, first: Size, is_backward: Bool) -> Order {
+  require first < @size()
+
+  claim is_traced_from(result, self, first, is_backward)
+
+  Order {
+    places: List.filled_by(@size(), steps => {
+      @places[(if is_backward { first - steps } else { first + steps }).floor_mod(@size())]
+    }),
+  }
+}
+
 // Exchanges the lines `first` and `first + 1`.
 pub fn Order.swapped(self, first: Size) -> Order {
   require first + 1 < @size()

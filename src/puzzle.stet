@@ -1,9 +1,10 @@
 // A tangle, together with the way back to the shape that it was made from.
-import ./grid { Axis, Grid, Line, Move, Way }
+import ./grid { Axis, Grid, Line, Move, Way, are_drawn_alike, starts_at_top_left }
 import ./knots/knotted { moves_keep_balance }
 import ./knots/known { known_knots_balance }
 import ./knots/weights { can_balance }
 import ./shape { Shape }
+import ./tracing { balance_goes_by_drawing, moves_go_by_drawing }
 
 // `stages` begins with the shape and ends with the tangle, and `moves_back[i]` leads from stage
 // `i + 1` to stage `i`.
@@ -13,7 +14,7 @@ pub type Puzzle {
   pub readonly moves_back: List<Move>,
 }
   // **The player's own moves lead from the tangle to its shape.** So a plain loop can be solved.
-  claim @stages.size == @moves_back.size + 1 and @stages[0] == @shape.grid()
+  claim @stages.size == @moves_back.size + 1 and are_drawn_alike(@stages[0], @shape.grid())
   claim every i in 0..@moves_back.size {
     @stages[i + 1].allows(@moves_back[i]) and @stages[i + 1].after(@moves_back[i]) == @stages[i]
   }
@@ -59,4 +60,28 @@ pub fn Puzzle.twist(edit self, twist: Twist) -> Bool {
   @stages.push(cord)
   @moves_back.push(back)
   true
+}
+
+// The same drawings and moves, with the tangle traced from its top left. A scramble leaves the cord
+// starting where its shape did, which would hint at the shape.
+pub fn Puzzle.retraced(self) -> Puzzle {
+  claim starts_at_top_left(result.tangle()) and are_drawn_alike(result.tangle(), @tangle())
+  claim result.shape == @shape and result.moves_back == @moves_back
+
+  var stages = copy @stages
+  stages[@moves_back.size] = @tangle().retraced()
+  proof balance_goes_by_drawing(stages[@moves_back.size], @tangle())
+  spec tangle = stages[@moves_back.size]
+  for stage, move in reverse @moves_back {
+    invariant stages.size == @stages.size and stages[@moves_back.size] == tangle
+    invariant are_drawn_alike(stages[stage], @stages[stage])
+    invariant every i in stage..@moves_back.size {
+      stages[i + 1].allows(@moves_back[i]) and stages[i + 1].after(@moves_back[i]) == stages[i]
+    }
+
+    proof moves_go_by_drawing(stages[stage + 1], @stages[stage + 1], move)
+    stages[stage] = stages[stage + 1].after(move)
+  }
+
+  Puzzle { ..self, stages }
 }

@@ -1,7 +1,7 @@
 // Deals puzzles. This module only chooses twists that look good, and `Puzzle` decides which are
 // legal, so nothing here can make a verdict false.
 import random { Rng }
-import ./grid { Axis, Grid, Line, Run, Way }
+import ./grid { Axis, Grid, Line, Run, Way, starts_at_top_left }
 import ./puzzle { Puzzle, Twist, twisted }
 import ./shape { Shape }
 
@@ -25,6 +25,7 @@ pub type TangleSize = Size where it >= 7
 pub fn deal(size: TangleSize, edit rng: Rng) -> Puzzle {
   // A small tangle's count of crossings depends on its size alone, and so not on its answer.
   claim if size <= largest_cramped_size { result.tangle().crossing_count() == crossings_for(size) }
+  claim starts_at_top_left(result.tangle())
 
   knots = Shape.all.filter(shape => shape.is_knot() and shape.grid().size() + disguise <= size)
   knot = rng.choice(knots) else panic("a trefoil always fits")
@@ -32,7 +33,7 @@ pub fn deal(size: TangleSize, edit rng: Rng) -> Puzzle {
 
   // Most scrambles will do. Each try keeps the shape, or the easier ones would come more often.
   loop {
-    puzzle = scramble(shape, size, edit rng)
+    puzzle = scramble(shape, size, edit rng).retraced()
     if size > largest_cramped_size or puzzle.tangle().crossing_count() == crossings_for(size) {
       return puzzle
     }

@@ -16,7 +16,7 @@ test "a tangle has its size, is the knot that it's said to be, and can be undone
     cord = cord.after(move)
   }
 
-  expect cord == puzzle.shape.grid()
+  expect cord.drawing() == puzzle.shape.grid().drawing()
 }
 
 test "loops and knots come about equally often, and look alike" {
