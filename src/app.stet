@@ -1,6 +1,6 @@
 // The state of the interface, and what the player can do to it. It knows nothing about keys.
 import ./game { Game }
-import ./grid { Axis, Grid, Line, Move, Spot, Way, smallest_size }
+import ./grid { Axis, Grid, Line, Move, Offset, Spot, Way, smallest_size }
 import ./hint { Hint, hint_for }
 import ./round { Round }
 
@@ -30,8 +30,8 @@ pub type Mode =
   | confirming_restart
   | confirming_quit
   | finished
-  | reading_help(top: Size)  // the first row in view
-  | watching(stage: Size)    // of the puzzle, counting down to its shape
+  | reading_help(top: Size)                // the first row in view
+  | watching(stage: Size, scroll: Offset)  // the puzzle's stages, counting down to its shape
 
 pub type App {
   pub readonly game: Game,
@@ -43,7 +43,7 @@ pub type App {
   claim @cursor.row < @game.round.cord().size() and @cursor.column < @game.round.cord().size()
 
   // The answer is replayed only after the verdict.
-  claim if @mode is :watching(stage) {
+  claim if @mode is :watching(stage, _) {
     @game.round.outcome is not :open and stage < @game.round.puzzle.stages.size
   }
 
@@ -52,7 +52,7 @@ pub fn App.new(take game: Game) -> App { App { cursor: game.round.cord().middle(
 pub fn App.cord(self) -> read Grid { @game.round.cord() }
 
 pub fn App.cord_on_show(self) -> read Grid {
-  if @mode is :watching(stage) { @game.round.puzzle.stages[stage] } else { @cord() }
+  if @mode is :watching(stage, _) { @game.round.puzzle.stages[stage] } else { @cord() }
 }
 
 pub fn App.in_the_way(self) -> List<Line> {
@@ -239,16 +239,24 @@ fn App.watch_answer(edit self) {
   if @game.round.outcome is :open {
     @notice = :not_settled
   } else {
-    @mode = :watching(@game.round.puzzle.moves_back.size)
+    @mode = :watching(@game.round.puzzle.moves_back.size, Offset {})
   }
 }
 
 // Shows the answer's next move. The player's own cord is left as it is.
 pub fn App.step_answer(edit self) {
   claim @game.round == old @game.round and @game.score() == (old @game).score()
-  claim @mode == old @mode or @mode is :watching(_)
+  claim @mode == old @mode or @mode is :watching(_, _)
 
-  if @mode is :watching(stage) and stage > 0 { @mode = :watching(stage - 1) }
+  if @mode is :watching(stage, scroll) and stage > 0 { @mode = :watching(stage - 1, scroll) }
+}
+
+pub fn App.scroll_answer(edit self, scroll: Offset) {
+  // **Scrolling the replay changes nothing in the game,** and neither ends it nor skips a move.
+  claim identical(@game, old @game) and @cursor == old @cursor
+  claim @mode == if old @mode is :watching(stage, _) { :watching(stage, scroll) } else { old @mode }
+
+  if @mode is :watching(stage, _) { @mode = :watching(stage, scroll) }
 }
 
 pub fn App.scroll_help(edit self, top: Size) {

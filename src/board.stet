@@ -1,9 +1,14 @@
 // Draws the cord, as large as it will fit.
 import extra/tui { Frame, Style }
-import ./grid { Axis, Grid, Line, Run, Spot }
+import ./grid { Axis, Grid, Line, Offset, Run, Spot, Way }
 
-// What to pick out on the cord.
-pub data Marks { cursor: Spot? = none, in_the_way: List<Line> = [], future_kink: Line? = none }
+// What to pick out on the cord. If there's no cursor to follow, `scroll` says where to look.
+pub data Marks {
+  cursor: Spot? = none,
+  in_the_way: List<Line> = [],
+  future_kink: Line? = none,
+  scroll: Offset = Offset {},
+}
 
 // Each has its own lines, so that they differ without color too. At a corner, the later one wins.
 // The corners are top left, top right, bottom left and bottom right.
@@ -37,6 +42,9 @@ type Scale { first: Int, pitch: Int }
 
 fn Scale.cell(self, place: Int) -> Int { @first + place * @pitch }
 
+// The cells that `count` lines leave over, or below zero, the cells that they lack.
+fn spare_room(count: Int, pitch: Int, room: Int) -> Int { room - ((count - 1) * pitch + 1) }
+
 // Centers `count` lines in the room. If they don't fit, scrolls to keep the focus in sight.
 fn Scale.fitted(count: Int, pitch: Int, room: Int, margin: Int, focus: Focus) -> Scale {
   require pitch >= 1, focus.in_the_way.all(place => place < count)
@@ -48,9 +56,50 @@ fn Scale.fitted(count: Int, pitch: Int, room: Int, margin: Int, focus: Focus) ->
     }
   }
 
-  spare = room - ((count - 1) * pitch + 1)
+  spare = spare_room(count, pitch, room)
   first = if spare >= 0 { spare / 2 } else { focus.scroll(pitch, room).clamp(spare, 0) }
   Scale { first: margin + first, pitch }
+}
+
+// How much of a scroll by `lines` can be made before it meets an edge of the grid.
+fn Scale.within_edges(self, count: Int, room: Int, lines: Int) -> Int {
+  require @pitch >= 1
+
+  spare = spare_room(count, @pitch, room)
+  if spare >= 0 {
+    0
+  } else {
+    lines.clamp(@first.floor_div(@pitch), (@first - spare).ceil_div(@pitch))
+  }
+}
+
+// With no cursor there's no need for margins, so this room is the whole frame's.
+fn Scale.scrolled(self, count: Int, room: Int, lines: Int) -> Scale {
+  require @pitch >= 1
+
+  spec start = result.first
+  spec end = start + (count - 1) * @pitch
+  spec asked = @first - lines * @pitch
+
+  // A grid that fits is all in view. One that doesn't never scrolls a line past its edge, and stops
+  // short only if the edge that it's scrolling to is in view.
+  claim if (count - 1) * @pitch < room {
+    0 <= start and end < room
+  } else {
+    start < @pitch
+      and end >= room - @pitch
+      and (start >= asked or start >= 0)
+      and (start <= asked or end < room)
+  }
+
+  spare = spare_room(count, @pitch, room)
+  first = if spare >= 0 {
+    @first.clamp(0, spare)
+  } else {
+    @first - @within_edges(count, room, lines) * @pitch
+  }
+
+  Scale { ..self, first }
 }
 
 // The rows, or the columns, that the player needs to see.
@@ -93,10 +142,10 @@ fn Focus.around_selected(self, pitch: Int, room: Int) -> Int {
 type Layout { x: Scale, y: Scale }
 
 // A cell is about twice as tall as it's wide. Columns need a cell between them, to show crossings.
-fn layout(frame: Frame, cord: Grid, marks: Marks) -> Layout {
+fn layout(columns: Int, rows: Int, cord: Grid, marks: Marks) -> Layout {
   size = cord.size()
-  width = frame.columns - 2 * side_margin
-  height = frame.rows - top_margin
+  width = columns - 2 * side_margin
+  height = rows - top_margin
   widest = max((width - 1) / (size - 1), 2)
   row_pitch = max(min((height - 1) / (size - 1), widest / 2), 1)
   column_pitch = min(widest, 2 * row_pitch + 2)
@@ -104,6 +153,28 @@ fn layout(frame: Frame, cord: Grid, marks: Marks) -> Layout {
     x: Scale.fitted(size, column_pitch, width, side_margin, Focus(cord, marks, :column)),
     y: Scale.fitted(size, row_pitch, height, top_margin, Focus(cord, marks, :row)),
   }
+}
+
+// Scrolls one line further, on a board of this many columns and rows that has no cursor.
+pub fn scroll_once(
+  columns: Int,
+  rows: Int,
+  cord: Grid,
+  from: Offset,
+  axis: Axis,
+  way: Way,
+) -> Offset {
+  at = layout(columns, rows, cord, Marks {})
+  (scale, room, lines) = if axis is :row {
+    (at.y, rows, from.rows)
+  } else {
+    (at.x, columns, from.columns)
+  }
+
+  // The grid may have shrunk, or the terminal grown, since it was last scrolled.
+  shown = scale.within_edges(cord.size(), room, lines)
+  next = scale.within_edges(cord.size(), room, if way is :back { shown - 1 } else { shown + 1 })
+  if axis is :row { Offset { ..from, rows: next } } else { Offset { ..from, columns: next } }
 }
 
 fn pen(cord: Grid, marks: Marks, axis: Axis, index: Size) -> Pen {
@@ -131,7 +202,12 @@ fn pen(cord: Grid, marks: Marks, axis: Axis, index: Size) -> Pen {
 
 pub fn draw(edit frame: Frame, cord: Grid, marks: Marks) {
   size = cord.size()
-  at = layout(frame, cord, marks)
+  var at = layout(frame.columns, frame.rows, cord, marks)
+  if marks.cursor is none {
+    at.x = at.x.scrolled(size, frame.columns, marks.scroll.columns)
+    at.y = at.y.scrolled(size, frame.rows, marks.scroll.rows)
+  }
+
   for row in 0..size {
     for column in 0..size {
       frame.put(at.x.cell(column), at.y.cell(row), "·", Style { dim: true })

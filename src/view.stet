@@ -3,7 +3,7 @@ import extra/term_ui as ui
 import extra/tui { Key, Run, Style }
 import ./app { Action, App, Notice }
 import ./board
-import ./grid { Move }
+import ./grid { Move, Offset }
 import ./help
 import ./round { Round }
 
@@ -46,8 +46,9 @@ const dim = Style { dim: true }
 // This runs again after every key or timer, so it changes the state only inside a handler.
 pub fn show(edit app: App) {
   for (key, action) in bindings {
-    // The help takes these two for scrolling.
+    // The help and the replay take these for scrolling.
     if app.mode is :reading_help(_) and key is :up | :down { continue }
+    if app.mode is :watching(_, _) and action is :select(_, _) { continue }
     if ui.is_pressed(key) { app.act(action) }
   }
 
@@ -56,18 +57,39 @@ pub fn show(edit app: App) {
 
   if app.mode is :finished { ui.quit() }
 
-  if app.mode is :watching(stage) and stage > 0 and ui.every("answer", answer_pace) {
+  if app.mode is :watching(stage, _) and stage > 0 and ui.every("answer", answer_pace) {
     app.step_answer()
   }
 
   if app.mode is :reading_help(top) { return help.show(edit app, top) }
 
   header(app)
-  cursor = if app.mode is :watching(_) { none } else { some(app.cursor) }
-  marks = board.Marks { cursor, in_the_way: app.in_the_way(), future_kink: app.future_kink() }
-  ui.canvas((edit frame) => board.draw(edit frame, app.cord_on_show(), marks))
+  if app.mode is :watching(_, scroll) { replay(edit app, scroll) } else { tangle(app) }
   ui.styled_text([status(app)], align: :center)
   key_rows(app)
+}
+
+fn tangle(app: App) {
+  marks = board.Marks {
+    cursor: app.cursor,
+    in_the_way: app.in_the_way(),
+    future_kink: app.future_kink(),
+  }
+
+  ui.canvas((edit frame) => board.draw(edit frame, app.cord(), marks))
+}
+
+// Shows the answer's current stage, and takes the arrows.
+fn replay(edit app: App, scroll: Offset) {
+  ui.with_size((columns, rows) => {
+    for (key, action) in bindings {
+      if action is :select(axis, way) and ui.is_pressed(key) {
+        app.scroll_answer(board.scroll_once(columns, rows, app.cord_on_show(), scroll, axis, way))
+      }
+    }
+
+    ui.canvas((edit frame) => board.draw(edit frame, app.cord_on_show(), board.Marks { scroll }))
+  })
 }
 
 // The tally stays whole. If there's too little room, the title goes, and then the
@@ -114,7 +136,7 @@ fn status(app: App) -> Run {
     return Run { text, style: board.cursor_style }
   }
 
-  if app.mode is :watching(stage) {
+  if app.mode is :watching(stage, _) {
     if stage == 0 {
       return Run { text: "It's a {round.puzzle.shape.title}.", style: board.kink_style }
     }
@@ -180,8 +202,9 @@ fn how_to_make(move: Move) -> Str {
 
 // Each group takes one line at 80 columns and two at 40. Any more would come out of the board.
 fn key_rows(app: App) {
+  is_watching = app.mode is :watching(_, _)
   key_row([
-    ("arrows", "select"),
+    ("arrows", if is_watching { "scroll" } else { "select" }),
     ("w s", "slide row"),
     ("a d", "slide column"),
     ("W A S D", "roll"),
@@ -191,7 +214,7 @@ fn key_rows(app: App) {
   if app.game.round.outcome is :open {
     keys.push(("k", "it's a knot!"))
   } else {
-    keys.push(if app.mode is :watching(_) { ("esc", "stop") } else { ("v", "answer") })
+    keys.push(if is_watching { ("esc", "stop") } else { ("v", "answer") })
     keys.push(("enter", "next"))
   }
 

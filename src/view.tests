@@ -396,7 +396,8 @@ test "in a small terminal, the keys for rolling and quitting aren't split" {
 test "at every width from 40 up, each key under the board is on one line with its meaning" {
   (keys, verdict_hints) =
     each(("", "k it's a knot!"), ("ky", "v answer, enter next"), ("kyv", "esc stop, enter next"))
-  hints = "arrows select, w s slide row, a d slide column, W A S D roll, u undo, "
+  arrows = if keys == "kyv" { "scroll" } else { "select" }
+  hints = "arrows {arrows}, w s slide row, a d slide column, W A S D roll, u undo, "
     + "space remove kink, h hint, r restart, {verdict_hints}, ? help, q quit"
   var player = Player.start(1, 1, (each(40..=100), 12))
   lines = player.press(keys).lines().map(line => Text(line.trim()))
@@ -407,8 +408,9 @@ test "at every width from 40 up, each key under the board is on one line with it
 test "r is listed whole, and the keys take two lines at 80 columns and four at 40" {
   (size, height) = each(((80, 24), 2), ((40, 12), 4))
   var player = Player.start(1, 10, size)
-  lines = player.press(each("", "ky", "kyv")).lines().last_items(height)
-  expect lines.join("\n").contains(each("arrows select", "r restart", "q quit"))
+  (keys, arrows) = each(("", "arrows select"), ("ky", "arrows select"), ("kyv", "arrows scroll"))
+  lines = player.press(keys).lines().last_items(height)
+  expect lines.join("\n").contains(each(arrows, "r restart", "q quit"))
 }
 
 test "it takes two presses of q to quit in the middle of a tangle" {

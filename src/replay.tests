@@ -1,0 +1,173 @@
+// These watch the replay of the answer, and scroll it, as a player would.
+import extra/tui { Frame }
+import ./board
+import ./grid { Grid, Spot }
+import ./picture { Picture }
+import ./view { Player, down, left, right, up }
+
+// The screen's lines between the header and the replay's status, and those from the status on.
+fn split_screen(screen: Str) -> (List<Text>, List<Text>) {
+  lines = screen.lines().map(line => Text(line))
+  status = lines.find_where(line => line.contains("Retracing") or line.contains("It's a "))
+    else panic("the replay has closed")
+  (lines[1..status], lines[status..])
+}
+
+// Lets the replay play until it has this many moves to go. Returns how long that took.
+fn watch_until(edit player: Player, moves_left: Size) -> Duration {
+  var time = 0s
+  while player.app.mode is :watching(stage, _) and stage > moves_left {
+    wait = player.session.next_timeout() else panic("the replay has stopped")
+    player.session.advance(wait)
+    _ = player.look()
+    time += wait
+  }
+
+  time
+}
+
+// All of a grid that's too large for a terminal of this width, at the scale that it has there.
+fn whole_picture(cord: Grid, columns: Int) -> List<List<Char>> {
+  var frame = Frame.new((max(columns, 2 * cord.size() + 3), cord.size() + 1))
+  board.draw(edit frame, cord, board.Marks { cursor: none })
+  frame.text().lines()[1..].map(line => line.trim().char_list())
+}
+
+// How many of the grid's columns and rows the board has room for.
+fn room(edit player: Player) -> Spot {
+  frame = player.look()
+  size = player.app.cord_on_show().size()
+  Spot { column: min(frame.columns / 2, size), row: min(split_screen(frame.text()).0.size, size) }
+}
+
+// Expects the board to show the grid from this column and row on, for as far as there's room.
+// The terminal has to have an even width.
+fn expect_view(edit player: Player, column: Size, row: Size) {
+  in_view = room(edit player)
+  frame = player.look()
+  whole = whole_picture(player.app.cord_on_show(), frame.columns)
+  lines = split_screen(frame.text()).0.filter(line => not line.is_blank())
+  expect lines.size == in_view.row
+
+  // A grid that fits is indented, and any other by at most the cell between two columns.
+  fits = in_view.column == whole.size
+  expect any indent in 0..if fits { frame.columns } else { 2 } {
+    every y in 0..lines.size {
+      expected = whole[row + y][2 * column..]
+      shown = if fits { expected } else { expected.first_items(2 * in_view.column - 1) }
+      lines[y].pad_end(2 * frame.columns).char_list()[indent..].first_items(shown.size) == shown
+    }
+  }
+}
+
+test "the arrows bring the top and the bottom of the answer into view, and Esc goes back" {
+  var player = Player.start(4, 7, (40, 12))
+  before = player.press("ky")
+  opening = player.press("v")
+  _ = watch_until(edit player, 0)
+  words = split_screen(player.press("")).1
+  expect words[0].contains("It's a stevedore knot.") and words[1].contains("arrows scroll")
+  expect player.app.cord_on_show().size() == 8 and room(edit player).row == 6
+  expect_view(edit player, 0, 1)
+
+  for (keys, top) in [(up.repeat(20), 0), (Text(down), 1), (down.repeat(20), 2)] {
+    expect split_screen(player.press(keys)).1 == words
+    expect_view(edit player, 0, top)
+  }
+
+  expect player.press("\x1b") == before and player.press("v") == opening
+}
+
+test "if the grid fits, no arrow moves the replay, closes it or changes its pace" {
+  var player = Player.start(1, 4)
+  expect player.press("kyv").contains("18 moves to go")
+  for moves_left in reverse 0..18 {
+    expect watch_until(edit player, moves_left) == 250ms
+    screen = player.press("")
+    for arrow in [up, left, down, down, right, right] { expect player.press(arrow) == screen }
+  }
+
+  expect player.press("").contains("It's a plain loop.")
+}
+
+test "a grid that only just fits is all in view, and doesn't scroll" {
+  (level, size) = each((14, (80, 24)), (14, (40, 26)), (14, (39, 27)), (1, (40, 13)))
+  var player = Player.start(level, 1, size)
+  screen = player.press("kyv")
+  Picture(player.look()).expect_cord(player.app.cord())
+  expect player.press(each(up, down, left, right)) == screen
+}
+
+// Goes to the top left, and then a line at a time to the bottom right and back.
+fn expect_all_within_reach(edit player: Player) {
+  size = player.app.cord_on_show().size()
+  in_view = room(edit player)
+  (last_column, last_row) = (size - in_view.column, size - in_view.row)
+  _ = player.press(up.repeat(size) + left.repeat(size))
+  for steps in 1..=max(last_column, last_row) + 1 {
+    _ = player.press(down + right)
+    expect_view(edit player, min(steps, last_column), min(steps, last_row))
+  }
+
+  for steps in 1..=max(last_column, last_row) + 1 {
+    _ = player.press(up + left)
+    expect_view(edit player, max(last_column - steps, 0), max(last_row - steps, 0))
+  }
+}
+
+test "each arrow scrolls by one line, as far as each edge, and changes nothing in the game" {
+  var player = Player.start(each(15, 16, 19), 1, (each(40, 42, 60), each(12, 13, 20)))
+  before = player.press("Wky" + left)
+  game = (player.app.game.round, player.app.game.score(), player.app.cursor)
+  _ = player.press("v")
+  expect_all_within_reach(edit player)
+  expect player.press("\x1b") == before
+  expect (player.app.game.round, player.app.game.score(), player.app.cursor) == game
+}
+
+test "a replay that's scrolled to a corner stays there as the grid shrinks, and one arrow leaves it" {
+  var player = Player.start(20, 1, (40, 12))
+  is_top_left = each(true, false)
+  _ = player.press("kyv" + (if is_top_left { up + left } else { down + right }).repeat(30))
+  while player.app.mode is :watching(stage, _) and player.app.cord_on_show().size() > 7 {
+    size = player.app.cord_on_show().size()
+    in_view = room(edit player)
+    (column, row) = if is_top_left { (0, 0) } else { (size - in_view.column, size - in_view.row) }
+    expect_view(edit player, column, row)
+    _ = watch_until(edit player, stage - 1)
+  }
+
+  _ = player.press(if is_top_left { down } else { up })
+  expect_view(edit player, 0, if is_top_left { 1 } else { 0 })
+}
+
+type Step = arrow(u8) | wait | resize(columns: u8, rows: u8)
+
+test "at no size do the arrows close the replay, or put any of it out of reach" (
+  steps: List<Step>,
+) {
+  var player = Player.start(15, 1, (40, 12))
+  before = player.press("ky")
+  _ = player.press("v")
+  for step in steps.first_items(12) {
+    match step {
+      :arrow(choice) =>
+        _ = player.press([up, down, left, right][choice % 4].repeat(choice / 32 + 1))
+      :wait => player.session.advance(1s)
+      :resize(columns, rows) => player.session.resize((Int(columns) / 2, Int(rows) / 8))
+    }
+
+    _ = player.look()
+  }
+
+  player.session.resize((40, 24))
+  expect_all_within_reach(edit player)
+  player.session.resize((40, 12))
+  expect player.press("\x1b") == before
+}
+
+test "any other key leaves the replay, however far it's scrolled, and does its usual job" {
+  key = each("w", "a", "W", " ", "u", "\x08", "h", "k", "r", "y", "n", "v", "\r", "?", "q")
+  var watcher = Player.start(4, 7, (40, 12)), player = Player.start(4, 7, (40, 12))
+  expect watcher.press("Akyv" + down + down + key) == player.press("Aky" + key)
+}
