@@ -3,6 +3,7 @@ import extra/tui { Frame }
 import ./board
 import ./grid { Grid, Spot }
 import ./picture { Picture }
+import ./puzzle { Puzzle }
 import ./view { Player, down, left, right, up }
 
 // The screen's lines between the header and the replay's status, and those from the status on.
@@ -170,4 +171,55 @@ test "any other key leaves the replay, however far it's scrolled, and does its u
   key = each("w", "a", "W", " ", "u", "\x08", "h", "k", "r", "y", "n", "v", "\r", "?", "q")
   var watcher = Player.start(4, 7, (40, 12)), player = Player.start(4, 7, (40, 12))
   expect watcher.press("Akyv" + down + down + key) == player.press("Aky" + key)
+}
+
+// A trefoil that takes this many moves to replay.
+fn rolled(moves: Size) -> Puzzle {
+  var puzzle = Puzzle.new(:trefoil)
+  for _ in 0..moves { expect puzzle.twist(:roll(:row, :on)) }
+  puzzle
+}
+
+test "up to 120 moves, a replay plays four a second" {
+  moves = each(1, 119, 120)
+  var player = Player.new(rolled(moves))
+  _ = player.press("kyv")
+  expect watch_until(edit player, 0) == 250ms * moves
+}
+
+test "a longer replay takes about 30 seconds, at an even pace" {
+  moves = each(121, 150, 2000)
+  var player = Player.new(rolled(moves))
+  _ = player.press("ky")
+  player.session.advance(1h)
+  _ = player.press("v")
+  first_half = watch_until(edit player, moves / 2)
+  expect 14.5s < first_half < 15.5s and 29.5s < first_half + watch_until(edit player, 0) < 30.5s
+}
+
+test "a terminal that takes a second to draw slows only a short replay" {
+  (moves, moves_left) = each((120, 105), (600, 300))
+  var player = Player.new(rolled(moves))
+  _ = player.press("kyv")
+  for _ in 0..15 {
+    player.session.advance(1s)
+    _ = player.look()
+  }
+
+  expect player.press("").contains("{moves_left} moves to go")
+}
+
+test "the largest replay plays on from its corner, and ends on time with the square in view" {
+  set_time_limit(120s)
+  var player = Player.start(100, 1)
+  expect player.press("kyv" + down.repeat(200) + right.repeat(200)).contains("678 moves to go")
+  expect_view(edit player, 106 - 40, 106 - 20)
+  var time = 0s
+  for moves_left in reverse 0..678 {
+    time += watch_until(edit player, moves_left)
+    expect split_screen(player.press("")).0.any(line => not line.is_blank())
+  }
+
+  expect 25s < time < 35s and player.press("").contains("It's a plain loop.")
+  Picture(player.look()).expect_cord(player.app.game.round.puzzle.shape.grid())
 }

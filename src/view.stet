@@ -1,4 +1,5 @@
 // What the screen shows, and what each key does.
+import bytes { encode_to, try_decode }
 import extra/term_ui as ui
 import extra/tui { Key, Run, Style }
 import ./app { Action, App, Notice }
@@ -36,6 +37,7 @@ const bindings: List<(Key, Action)> = [
 ]
 
 const answer_pace = 250ms
+const longest_answer = 30s
 const title = " Knot or Plain Loop"
 const header_gap = 2
 const key_gap = "   "
@@ -57,9 +59,7 @@ pub fn show(edit app: App) {
 
   if app.mode is :finished { ui.quit() }
 
-  if app.mode is :watching(stage, _) and stage > 0 and ui.every("answer", answer_pace) {
-    app.step_answer()
-  }
+  if app.mode is :watching(stage, _) and stage > 0 { play_answer(edit app) }
 
   if app.mode is :reading_help(top) { return help.show(edit app, top) }
 
@@ -89,6 +89,19 @@ fn replay(edit app: App, scroll: Offset) {
     }
 
     ui.canvas((edit frame) => board.draw(edit frame, app.cord_on_show(), board.Marks { scroll }))
+  })
+}
+
+fn play_answer(edit app: App) {
+  pace = min(answer_pace, longest_answer / app.game.round.puzzle.moves_back.size)
+  now = ui.elapsed()
+  ui.with_state("answer", "", now, try_decode<Duration>, encode_to<Duration>, (edit played_to) => {
+    if ui.every("move", pace) {
+      // A slow terminal misses beats, which a long replay has to make up for to end on time.
+      moves = if pace < answer_pace { (now - played_to) / pace } else { 1 }
+      for _ in 0..moves { app.step_answer() }
+      played_to += pace * moves
+    }
   })
 }
 

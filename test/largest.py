@@ -19,7 +19,7 @@ def wait_for(text):
     output = b""
     while text.encode() not in output:
         assert select.select([terminal], [], [], 30)[0], f"it didn't show {text}: {output!r}"
-        output += os.read(terminal, 65536)
+        output = output[-4096:] + os.read(terminal, 65536)
 
 
 try:
@@ -41,6 +41,12 @@ try:
 
     os.write(terminal, b"wasdWASD " * 10 + b"u" * 100 + b"ky")
     wait_for("1060 points")
+
+    asked = time.monotonic()
+    os.write(terminal, b"v" + b"\x1b[B" * 200 + b"\x1b[C" * 200)
+    wait_for("It's")
+    assert 25 < time.monotonic() - asked < 35, "the replay didn't take about 30 seconds"
+
     os.write(terminal, b"?" + b"\x1b[B" * 50)
     wait_for("a knot gets stuck.")
     os.write(terminal, b"qq")
