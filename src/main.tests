@@ -2,6 +2,8 @@
 import sockets { FakeSignals }
 import system { FakeEnv, FakeLog, FakeStdin, FakeStdout }
 import unix { FakeTerminal }
+import extra/tui
+import ./view { Player, down, left, up }
 
 with Env = FakeEnv.new(),
   Log = FakeLog.new(),
@@ -91,4 +93,49 @@ test "--level sets the first tangle's size" {
 test "a level below 1 or above 100 is refused" {
   Env.arguments = ["--level", each("0", "101")]
   expect main() == 2 and Log.lines.any(line => line.contains("--level"))
+}
+
+// Plays seed 4, where each piece of input comes that long after the last. Returns the last screen.
+fn screen_after(pieces: [(Duration, Str)]) -> Text {
+  Env.arguments = ["--seed", "4"]
+  Stdout.out = []
+  var time = 1s
+  for (gap, piece) in pieces {
+    time += gap
+    Stdin.after(time, piece)
+  }
+
+  Stdin.after(time + 2s, "\x03")
+  expect main() == 130
+  var pane = tui.Pane.new(80, 24, 0)
+  _ = pane.push(Stdout.out.cut_bytes("\x1b[?1049l").0)  // until the terminal is put back
+  pane.frame(0).text()
+}
+
+test "arrows that arrive slowly only move the cursor" {
+  run_as_written()
+  var player = Player.start(1, 4), pieces = List<(Duration, Str)>()
+  pieces += [(0s, "\x1b"), (80ms, "["), (80ms, "A")]
+  expect screen_after(pieces) == player.press(up)
+  expect (player.app.cursor.row, player.app.cursor.column) == (2, 3)
+
+  pieces += [(1s, "\x1b["), (1s, "D")]
+  expect screen_after(pieces) == player.press(left)
+
+  pieces += [(1s, "\x1b"), (80ms, "OB")]
+  expect screen_after(pieces) == player.press(down)
+  expect (player.app.cursor.row, player.app.cursor.column) == (3, 2)
+
+  pieces.push((1s, "u"))
+  expect screen_after(pieces).contains("There are no moves to undo.")
+}
+
+test "an A still rolls the grid after Esc, and after a slow arrow" {
+  run_as_written()
+  var player = Player.start(1, 4)
+  expect screen_after([(0s, "\x1b"), (80ms, "A")]) == player.press("A")
+
+  player = Player.start(1, 4)
+  expect screen_after([(0s, "\x1b"), (80ms, "["), (80ms, "A"), (80ms, "A")])
+    == player.press(up + "A")
 }
