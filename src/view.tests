@@ -37,7 +37,7 @@ pub fn Player.look(edit self) -> Frame {
 
 // Returns the text on the screen afterward.
 pub fn Player.press(edit self, keys: Str) -> Text {
-  @session.send_keys(keys)
+  @session.send_keys(keys, uses_alt: false)
   @look().text()
 }
 
