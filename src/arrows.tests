@@ -76,3 +76,13 @@ test "a slow arrow is one however long the gaps, and whatever the terminal's siz
 
   expect player.app.cursor.row == 2 and player.app.game.round.moves.is_empty()
 }
+
+test "an arrow scrolls the help or the replay if just its letter is late, and a lone Esc closes them" {
+  opening = each("?", "kyv")
+  var slow = Player.start(4, 7, (40, 12)), quick = Player.start(4, 7, (40, 12))
+  top = slow.press(opening + "\x1b[")
+  expect slow.press("B") == quick.press(opening + "\x1b[B") and slow.press("") != top
+
+  _ = slow.press("\x1b")
+  expect slow.press("[B") == quick.press("n\x1b[B") and slow.app.mode is :playing
+}

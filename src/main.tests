@@ -139,3 +139,17 @@ test "an A still rolls the grid after Esc, and after a slow arrow" {
   expect screen_after([(0s, "\x1b"), (80ms, "["), (80ms, "A"), (80ms, "A")])
     == player.press(up + "A")
 }
+
+test "an arrow moves the cursor once, whether or not the parser is still waiting for its rest" {
+  run_as_written()
+  gaps = [0s, 10ms, 49ms, 50ms, 51ms, 1h]
+  var player = Player.start(1, 4)
+  expect screen_after([(0s, "\x1b"), (each(gaps), each("[", "O")), (each(gaps), "A")])
+    == player.press(up)
+}
+
+test "an arrow that's only a little late doesn't close the help" {
+  run_as_written()
+  var player = Player.start(1, 4)
+  expect screen_after([(0s, "?\x1b"), (20ms, "["), (20ms, "B")]) == player.press("?")
+}

@@ -3,6 +3,7 @@ import random
 import extra/tui { Color, Frame }
 import ./alexander { fingerprint }
 import ./app { expect_nearest }
+import ./arrows { ArrowMender, Arrows }
 import ./game { Game, Level, skip_ahead }
 import ./grid { Axis, Grid, Line, Move, Spot, Way }
 import ./hint { named_key, shrink_unaided }
@@ -18,7 +19,7 @@ pub const down = "\x1b[B"
 pub const right = "\x1b[C"
 pub const left = "\x1b[D"
 
-pub data Player { app: App, session: ui.Session }
+pub data Player { app: App, session: ui.Session, mender: ArrowMender = ArrowMender.new() }
 
 pub fn Player.new(take puzzle: Puzzle, size: (Int, Int) = (80, 24)) -> Player {
   var game = Game.new(1, 1)
@@ -37,7 +38,8 @@ pub fn Player.look(edit self) -> Frame {
 
 // Returns the text on the screen afterward.
 pub fn Player.press(edit self, keys: Str) -> Text {
-  @session.send_keys(keys, uses_alt: false)
+  mended = with Arrows = edit @mender { Arrows.mend(keys) }
+  @session.send_keys(mended.utf8_lossy(), uses_alt: false)
   @look().text()
 }
 
