@@ -35,11 +35,11 @@
 - The replay opens on the grid's middle. The arrows scroll it a row or a column at a time, as far as the grid's edges, and never close it or move my cursor. As the grid shrinks, the view keeps its distance from the middle, until it meets an edge. A grid that fits is shown whole, and doesn't scroll.
 - A replay of up to 120 moves plays four a second, and a longer one takes about 30 seconds.
 - The cord shades along its length, starting at the left end of the top row as it was dealt. A strand keeps its shade through a swap or a roll, and removing a kink spreads the shades over the strands that are left.
-- Esc, then `[` or `O`, then `A`, `B`, `C` or `D`, with no other key between them, is that arrow, however long the gaps, and even if I typed them myself.
+- Esc, then `[` or `O`, then `A`, `B`, `C` or `D`, with nothing between them, is that arrow, however long the gaps, and even if I typed them myself.
 - One `q` quits only on the first tangle since the program started, with no verdict and no move to undo. At any other time it leaves the replay or the help, and asks for a second `q`. Any other of the game's keys withdraws the question and does its usual job. Ctrl-C never asks.
 - From 40 by 12 up, a key under the board and its meaning stay on one line.
 - The help's sentences flow to the width, and its three pictures stand side by side only as far as they fit, each whole above its label. Below 40 by 12 it may be cut off, but nothing crashes.
-- The help opens at its top. At any size, the up and down arrows only scroll it, a line at a time, and the bottom line says when there's more. Esc, `?` and Enter just close it, and any other of the game's keys closes it and does its usual job. Like any key, `?` ends a replay, a question or a refusal's highlight.
+- The help opens at its top. At any size, the up and down arrows only scroll it, a line at a time, and the bottom line says when there's more. Esc, `?` and Enter just close it, and any other of the game's keys closes it and does its usual job. `?` ends a replay, a question or a refusal's highlight.
 - A hint comes within a second, except that up to 16 by 16 it's late rather than give up. It gives the first move of a shortest way to a kink, or a kink to remove, or says that the cord is a dead end or the square. Beyond 16 by 16 it may say "No hint found.", and never says "Dead end".
 - A hint for a move or a kink sets both the selected row and the selected column. The others leave the cursor alone. If I keep following the hints, the same run stays marked until it's the kink.
 - A hint's words and mark last until the next of the game's keys. A grid that's too large scrolls to show the marked run too, but the cursor comes first if they don't both fit.

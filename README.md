@@ -16,7 +16,7 @@ To build it and play, in a terminal that's at least 40 by 12, and best at 80 by 
 
 | Key | What it does |
 |-|-|
-| arrows | Select a row and a column |
+| arrows | Select a row and a column, or scroll the replay of the answer |
 | `w` `s` | Swap the row with the one above or below, if their runs are nested or clear of each other |
 | `a` `d` | The same for the column, left or right |
 | `W` `A` `S` `D` | Roll the grid, which carries an edge around to the opposite side |
@@ -33,7 +33,11 @@ The first two levels are a warm-up. They have few tangles, and a practiced eye c
 
 A refused move shows the strands in the way as red double lines.
 
-A grid that's too large for the terminal scrolls with the cursor, but the replay of the answer shows only its middle. At 80 by 24, that's from level 15 on.
+The cord shades along its length, to help you follow it. The shades tell you nothing that the drawing doesn't.
+
+A grid that's too large for the terminal scrolls with the cursor. The replay of the answer opens on the grid's middle, and the arrows scroll it, both while it plays and once it has ended. It plays four moves a second, or faster if it has over 120, so that it takes about 30 seconds.
+
+On a slow link, an arrow is still an arrow, however far apart its bytes arrive. But its first byte is Esc, and if the rest is more than 50 ms late, that can't be told from the Esc key. It then does its usual job first, such as closing the help or the replay, or withdrawing a question, and the arrow moves the cursor. This covers only plain arrows, so one with Shift or Ctrl that arrives slowly can still roll the grid, which `u` takes back.
 
 A win earns 10 points for each row that the tangle began with, and 10 more for each row that you removed. A wrong call costs 10 for each row that it began with, and the next tangle is the same size.
 
@@ -54,6 +58,7 @@ These hold for grids of every size.
 - Only a run one step long can be removed as a kink. A swap exchanges two runs, a roll carries one around, and a removal joins the two lines at the kink's ends. Every other run stays between the same strands.
 - **A "plain loop" can be undone.** Allowed moves lead from its tangle to the square, and undo can always get you back to that tangle.
 - **A "knot" can't be undone.** No allowed moves take it to the square, however many you make. Each of the game's knots can be colored in a way that the square can't (a Fox coloring), and no move changes that. The proof starts in src/knots/knotted.stet.
+- **A dealt tangle holds nothing that its drawing doesn't show.** Two that are drawn alike are the very same cord, traced from the same corner in the same direction. That their screens then match, colors included, is only tested.
 - A slide, a roll or a removal makes one allowed move, or is refused. A removal fails only on the square, or if no run is one step long. That a slide takes the selected line the way you asked is only tested.
 - Only those moves, undo, starting over and going on to the next tangle change your cord. The cursor is always on the grid.
 - Undo takes back the last move whenever there is one, on every screen and after any verdict.
@@ -65,18 +70,22 @@ These hold for grids of every size.
 - **Starting over gives you exactly the tangle that was dealt,** with the cursor in its middle and no moves to undo. It happens just when you ask for it and then confirm. Asking changes nothing in the game, and any other action withdraws the question.
 - **Starting over never refunds a hint,** or forgets a cord or a dead end that you paid for. It doesn't change the verdict, the score, the level or the random numbers that later tangles are dealt from.
 - Opening the help, scrolling it and going back change nothing in the game, and don't move the cursor. It opens at its top.
+- Scrolling the replay changes nothing in the game, doesn't move the cursor, and neither ends the replay nor skips a move. That the arrows scroll it is only tested.
 - **Asking for a hint never changes your cord, what undo will do, the verdict or the score.** The hint is worked out from the cord alone. Only a hint adds to a tangle's total for hints, nothing takes from it, it stands after the verdict, and the next tangle starts with none.
 - If there's a kink, the hint selects one. If it gives a swap, the cursor is on the line that makes that swap. That a hint's swap or roll is allowed is checked on every call.
 - **No allowed moves lead from a "Dead end" to a kink,** however many you make. It's never said beyond 16 by 16, and "No hint found." is said only beyond that. That a dead end is always a knot is only tested.
 
-The proofs stop at the game's state, and don't reach the keys or the screen, apart from the arithmetic that scrolls to a strand in the way. They also don't rule out a crash, or show that dealing a tangle or looking for a hint ends.
+The proofs stop at the game's state, and don't reach the keys or the screen, apart from the arithmetic that scrolls to a strand in the way, and that stops the replay's scrolling at the grid's edges. They also don't rule out a crash, or show that dealing a tangle or looking for a hint ends.
 
 ## What's only tested
 - That each knot is the one that it's named for, and that moves keep one kind of knot from turning into another. The tests compare Alexander polynomials, which they work out without the game's moves, for moves on grids of up to 12 by 12 and deals of up to 16 by 16.
-- That the screen keeps the answer secret until the verdict. Two players get the same tangle with different answers, and every cell of their screens has to match.
+- That the screen keeps the answer secret until the verdict. Two players get the same tangle with different answers, and every cell of their screens has to match. So do those of seeds up to 200 that deal the same drawing, at levels 1 and 2.
+- That a strand keeps its shade through a swap or a roll, and that seeds deal the drawings that they always have.
 - The picture, with the vertical strand on top, and the highlights and their colors, which the tests read back off the screen.
 - That each key does its job, and that the keys can make the moves that solve a loop. That Space takes the nearest kink, and that the cursor stays with its strands.
 - That the question before quitting is shown, and that the up and down arrows only scroll the help, at any size.
+- That the arrows bring all of the replay's grid into view, a line at a time, at nine sizes from 40 by 12 up and after random resizes. That they do nothing where it fits, and never close it. The replay's pace, which is also timed on the built program at level 100.
+- That an arrow never moves the cord, wherever the gaps between its bytes fall, and that an `A` that isn't part of one still rolls the grid.
 - That only `r` and then `y` start over, that the question is shown, and that the next tangle is the same as without it. That before the verdict the whole screen is then as it was dealt, apart from the hints' total, and within a second at level 100.
 - That every word and picture of the help can be read from 40 by 12 up, and that each key under the board is on one line with its meaning. The tests read them back at every width from 40 to 100, and the help at other heights and at random sizes too.
 - That you never need undo to solve a loop, on random grids of up to 9 by 9. Beyond that, it rests on Dynnikov's theorem (2006), that these moves shrink any plain loop from any position.
