@@ -71,9 +71,8 @@ pub fn Puzzle.retraced(self) -> Puzzle {
   var stages = copy @stages
   stages[@moves_back.size] = @tangle().retraced()
   proof balance_goes_by_drawing(stages[@moves_back.size], @tangle())
-  spec tangle = stages[@moves_back.size]
   for stage, move in reverse @moves_back {
-    invariant stages.size == @stages.size and stages[@moves_back.size] == tangle
+    // Each new stage is drawn like the old one, so the same move leads on from it.
     invariant are_drawn_alike(stages[stage], @stages[stage])
     invariant every i in stage..@moves_back.size {
       stages[i + 1].allows(@moves_back[i]) and stages[i + 1].after(@moves_back[i]) == stages[i]

@@ -1,9 +1,6 @@
 // Proofs about grids that have the same drawing, whichever corner each is traced from.
 import ./grid { Axis, Grid, Line, Move, are_drawn_alike, is_corner, starts_at_top_left, turns_at }
-import ./knots/inside { is_inside }
-import ./knots/runs {
-  ends_at, removal_keeps_other_runs, roll_carries_runs, run_of, swap_exchanges_runs,
-}
+import ./knots/runs { removal_keeps_other_runs, roll_carries_runs, run_of, swap_exchanges_runs }
 import ./knots/weights { Weights, balances, can_balance, load }
 import ./order { is_traced_from, reached }
 
@@ -36,7 +33,6 @@ proof fn paths_agree(a: Grid, b: Grid, index: Int) {
   } else {
     paths_agree(a, b, index - 1)
     prove is_corner(b, a.columns.places[index], a.rows.places[index - 1])
-    prove a.columns.places[index] == b.columns.places[index]
     prove is_corner(b, a.columns.places[index], a.rows.places[index])
   }
 }
@@ -46,31 +42,14 @@ spec fn have_same_runs(a: Grid, b: Grid, axis: Axis) -> Bool {
     and every place in 0..a.size() { run_of(a, axis, place) == run_of(b, axis, place) }
 }
 
-proof fn corners_end_runs(cord: Grid, axis: Axis, place: Int) {
-  require 0 <= place < cord.size()
-
-  claim every along in 0..cord.size() {
-    turns_at(cord, axis, place, along) == ends_at(run_of(cord, axis, place), along)
-  }
-}
-
 // The runs along either axis give the whole drawing.
 proof fn runs_are_the_drawing(a: Grid, b: Grid, axis: Axis) {
   claim are_drawn_alike(a, b) == have_same_runs(a, b, axis)
 
   if are_drawn_alike(a, b) {
     prove every place in 0..a.size() { run_of(a, axis, place) == run_of(b, axis, place) } by {
-      corners_end_runs(a, axis, place)
-      corners_end_runs(b, axis, place)
       run = run_of(a, axis, place)
       prove turns_at(b, axis, place, run.low) and turns_at(b, axis, place, run.high)
-    }
-  } else if have_same_runs(a, b, axis) {
-    prove every column in 0..a.size() {
-      every row in 0..a.size() { is_corner(a, column, row) == is_corner(b, column, row) }
-    } by {
-      corners_end_runs(a, axis, if axis is :row { row } else { column })
-      corners_end_runs(b, axis, if axis is :row { row } else { column })
     }
   }
 }
@@ -89,14 +68,7 @@ pub proof fn tracing_keeps_drawing(
 
   claim are_drawn_alike(traced, cord)
 
-  prove every place in 0..cord.size() {
-    run_of(traced, :row, place) == run_of(cord, :row, place)
-  } by {
-    steps = traced.rows.index_of(place)
-    index = reached(row, steps, is_backward, cord.size())
-    prove cord.rows.index_of(place) == index
-    prove traced.run_at(:row, steps) == cord.run_at(:row, index)
-  }
+  prove every place in 0..cord.size() { run_of(traced, :row, place) == run_of(cord, :row, place) }
 
   runs_are_the_drawing(traced, cord, :row)
 }
@@ -124,30 +96,10 @@ pub proof fn moves_go_by_drawing(a: Grid, b: Grid, move: Move) {
     }
     :remove_kink(line) => {
       runs_are_the_drawing(a, b, line.axis)
-      prove run_of(a, line.axis, line.place) == run_of(b, line.axis, line.place)
       removal_keeps_other_runs(a, line)
       removal_keeps_other_runs(b, line)
       runs_are_the_drawing(a.after(move), b.after(move), line.axis)
     }
-  }
-}
-
-proof fn same_inside(a: Grid, b: Grid, x: Int, y: Int) {
-  require have_same_runs(a, b, :column)
-
-  claim is_inside(a, :column, x, y) == is_inside(b, :column, x, y)
-
-  if x > 0 { same_inside(a, b, x - 1, y) }
-}
-
-proof fn same_load(a: Grid, b: Grid, weights: [Int], y: Int, count: Int) {
-  require have_same_runs(a, b, :column)
-
-  claim load(a, weights, y, count) == load(b, weights, y, count)
-
-  if count > 0 {
-    same_load(a, b, weights, y, count - 1)
-    same_inside(a, b, count - 1, y)
   }
 }
 
@@ -163,10 +115,6 @@ pub proof fn balance_goes_by_drawing(a: Grid, b: Grid) {
   } by {
     prove every y in 0..=a.size() {
       load(a, weights.values, y, a.size() + 1) == load(b, weights.values, y, a.size() + 1)
-    } by {
-      same_load(a, b, weights.values, y, a.size() + 1)
     }
-
-    prove balances(a, weights.values) == balances(b, weights.values)
   }
 }
