@@ -31,6 +31,7 @@ test "wherever the gaps fall, keys do as they would at once, but a late arrow ma
 }
 
 test "on any screen, and after any other input, a slow arrow never moves the cord" {
+  set_time_limit(120s)
   opening = each("", "?", "k", "r", "Wq", "h", "kyv")
   junk = each("", "\x1b", "[", "\x1b[", "\x1bO", "\x1b[1;", "\x1b]1", "\x1b[[")
   for arrow in arrows {

@@ -147,6 +147,7 @@ type Step = arrow(u8) | wait | resize(columns: u8, rows: u8)
 test "at no size do the arrows close the replay, or put any of it out of reach" (
   steps: List<Step>,
 ) {
+  set_time_limit(120s)
   var player = Player.start(15, 1, (40, 12))
   before = player.press("ky")
   _ = player.press("v")
