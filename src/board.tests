@@ -1,4 +1,4 @@
-import ./samples { SmallSize, any_grid, column, grid_of, row, trefoil }
+import ./test_helpers/samples { SmallSize, any_grid, column, grid_of, row, trefoil }
 
 fn picture(cord: Grid, marks: Marks, size: (Int, Int)) -> List<Text> {
   var frame = Frame.new(size)

@@ -1,6 +1,6 @@
-import ./alexander { fingerprint }
-import ./samples { any_grid, scrambled }
 import ./shape { Shape }
+import ./test_helpers/alexander { fingerprint }
+import ./test_helpers/samples { any_grid, scrambled }
 
 test "each knot is a dead end on its smallest grid" {
   expect is_dead_end(each(Shape.all.filter(shape => shape.is_knot())).grid())

@@ -1,7 +1,7 @@
 import ./grid { Grid }
-import ./samples { scrambled }
+import ./test_helpers/samples { scrambled }
 
-// As if a long game had been played up to here.
+// As if a long game had been played up to here. Only this file may write these fields.
 pub fn skip_ahead(edit game: Game, level: Level, points: Int) {
   (game.level, game.earlier_points, game.is_first_round) = (level, points, false)
 }

@@ -1,5 +1,5 @@
-import ./alexander { fingerprint, fingerprint_of }
-import ./samples { SmallSize, any_grid, column, grid_of, row, trefoil }
+import ./test_helpers/alexander { fingerprint, fingerprint_of }
+import ./test_helpers/samples { SmallSize, any_grid, column, grid_of, row, trefoil }
 
 test "a grid is square, and at least 2 by 2" {
   expect Grid.of([0], [0]) is none and Grid.of([0, 1], [0, 1, 2]) is none

@@ -1,12 +1,11 @@
 import random
-import ./alexander { fingerprint }
-import ./grid { Move }
-import ./picture { Picture }
 import ./puzzle { starting_from }
-import ./samples { any_grid, column, grid_of, row, trefoil }
 import ./scramble { scramble }
-import ./search { distance_to_kink, wandered }
 import ./shape { Shape }
+import ./test_helpers/alexander { fingerprint }
+import ./test_helpers/picture { Picture }
+import ./test_helpers/samples { any_grid, column, grid_of, retraced, row, trefoil, wandered }
+import ./test_helpers/slow_search { distance_to_kink }
 import ./view { Player, down, left, right }
 
 test "a kink, a dead end and the square each have their own answer" {
@@ -62,19 +61,6 @@ test "a lead's distance is the true one" {
   :lead(lead) = hint_for(cord) else panic("a scramble hides its kinks")
   expect distance_to_kink(cord) == lead.distance
   expect distance_to_kink(cord.after(lead.move)) == lead.distance - 1
-}
-
-// The same drawing, with the cord followed from another corner, and perhaps the other way around.
-pub fn retraced(cord: Grid, skipped: Size, is_backward: Bool) -> Grid {
-  size = cord.size()
-  (step, row_offset) = if is_backward { (-1, -1) } else { (1, 0) }
-  grid_of(
-    List.filled_by(size, at => cord.columns.places[(skipped + step * at).floor_mod(size)]),
-    List.filled_by(
-      size,
-      at => cord.rows.places[(skipped + step * at + row_offset).floor_mod(size)],
-    ),
-  )
 }
 
 test "cords that are drawn alike get the same hint" {

@@ -1,4 +1,6 @@
-import ./samples { column, row }
+import ./test_helpers/samples { column, row }
+
+// These two helpers make puzzles that break the rules, which only this file may do.
 
 // The same tangle, with another puzzle's answer and way back. No real puzzle is like that, since
 // its answer would be false, but only code that looks at the answer can tell the two apart.

@@ -2,8 +2,8 @@
 import extra/tui { Frame }
 import ./board
 import ./grid { Grid, Spot }
-import ./picture { Picture }
 import ./puzzle { Puzzle }
+import ./test_helpers/picture { Picture }
 import ./view { Player, down, left, right, up }
 
 // The screen's lines between the header and the replay's status, and those from the status on.

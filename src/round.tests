@@ -1,5 +1,4 @@
-import ./hint { retraced }
-import ./samples { row, scrambled }
+import ./test_helpers/samples { retraced, row, scrambled }
 
 fn Round.solve(edit self) {
   for move in @puzzle.moves_back.reversed() { expect @play(move) }

@@ -1,4 +1,4 @@
-import ./alexander { fingerprint }
+import ./test_helpers/alexander { fingerprint }
 
 fn dealt(size: TangleSize, seed: u64) -> Puzzle {
   var rng = random.new(seed)

@@ -1,38 +1,8 @@
 import random
-import ./samples { any_grid, column, grid_of, row, trefoil }
-import ./scramble
+import ./scramble { scramble }
 import ./shape { Shape }
-
-// Every swap and roll that's allowed.
-pub fn shifts(cord: Grid) -> List<Move> {
-  var moves = List<Move>()
-  for axis in Axis.all {
-    moves += [:roll(axis, :back), :roll(axis, :on)]
-    for place in 0..cord.size() { moves.push(:swap(Line { axis, place })) }
-  }
-
-  moves.filter(move => cord.allows(move))
-}
-
-// The slow model: how many moves away a kink is, found by making every move from every cord.
-pub fn distance_to_kink(start: Grid) -> Int? {
-  var seen = Set.of([start]), cords: List<Grid> = [start], distance = 0
-  while not cords.is_empty() {
-    if cords.any(cord => not cord.kinks().is_empty()) { return distance }
-    var further = List<Grid>()
-    for cord in cords {
-      for move in shifts(cord) {
-        next = cord.after(move)
-        if seen.add(next) { further.push(next) }
-      }
-    }
-
-    cords = further
-    distance += 1
-  }
-
-  none
-}
+import ./test_helpers/samples { any_grid, grid_of, row, wandered }
+import ./test_helpers/slow_search { distance_to_kink }
 
 // Expects allowed moves that end at a kink, and the rest of the same moves from each cord on the
 // way.
@@ -56,22 +26,6 @@ fn expect_shortest(cord: Grid) {
   } else {
     expect finding == :dead_end
   }
-}
-
-fn length_of_way(cord: Grid) -> Int {
-  if shortest_way(cord) is :way(moves) { moves.size } else { 0 }
-}
-
-// Plays badly on purpose, by making random moves that take the kink no nearer.
-pub fn wandered(start: Grid, tries: Int, seed: u64) -> Grid {
-  var cord = copy start, rng = random.new(seed), length = length_of_way(start)
-  for _ in 0..tries {
-    next = cord.after(rng.choice(shifts(cord)) else panic("a roll is always allowed"))
-    next_length = length_of_way(next)
-    if next_length >= length { (cord, length) = (next, next_length) }
-  }
-
-  cord
 }
 
 test "a cord with a kink needs no moves" {
@@ -107,7 +61,7 @@ type DealtSize = Size where 7 <= it <= 10
 test "the way is a shortest one after bad play too" (size: DealtSize, shape: Shape, seed: u64) {
   set_time_limit(120s)
   var rng = random.new(seed)
-  expect_shortest(wandered(scramble.scramble(shape, size, edit rng).tangle(), 40, seed))
+  expect_shortest(wandered(scramble(shape, size, edit rng).tangle(), 40, seed))
 }
 
 // Any cord, made harder by exchanging lines at random, whether or not that's an allowed move.
@@ -173,7 +127,7 @@ test "the way is a shortest one even where it's very long" {
 test "only beyond 16 by 16 does the search give up" {
   var rng = random.new(1)
   size = each(16, 17)
-  cord = scramble.scramble(:plain_loop, size, edit rng).tangle()
+  cord = scramble(:plain_loop, size, edit rng).tangle()
   expect shortest_way(cord) is :way(_)
   expect (shortest_way(cord, max_steps: 0) is :gave_up) == (size == 17)
 }

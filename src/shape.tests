@@ -1,4 +1,4 @@
-import ./alexander { fingerprint, fingerprint_of }
+import ./test_helpers/alexander { fingerprint, fingerprint_of }
 
 // The coefficients of the Alexander polynomials, from Rolfsen's table of knots.
 table polynomial(shape: Shape) -> [Int] {

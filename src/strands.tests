@@ -1,5 +1,5 @@
 import ./grid { Move }
-import ./samples { SmallSize, any_grid, trefoil }
+import ./test_helpers/samples { SmallSize, any_grid, trefoil }
 
 fn Strands.in_order(self, axis: Axis) -> List<Strand> {
   var order: List<Strand> = [@first(axis)]

@@ -1,18 +1,17 @@
 // A Session runs the view with no terminal.
 import random
 import extra/tui { Color, Frame }
-import ./alexander { fingerprint }
-import ./app { expect_nearest }
 import ./arrows { ArrowMender, Arrows }
 import ./game { Game, Level, skip_ahead }
-import ./grid { Axis, Grid, Line, Move, Spot, Way }
+import ./grid { Axis, Grid, Line, Spot, Way }
 import ./hint { named_key, shrink_unaided }
-import ./picture { Picture, red }
 import ./puzzle { Puzzle, with_answer_of }
-import ./round { Round }
-import ./samples { column, row, scrambled }
 import ./scramble { scramble }
 import ./shape { Shape }
+import ./test_helpers/alexander { fingerprint }
+import ./test_helpers/nearest_kink { expect_nearest }
+import ./test_helpers/picture { Picture, red }
+import ./test_helpers/samples { column, row, scrambled }
 
 pub const up = "\x1b[A"
 pub const down = "\x1b[B"

@@ -1,6 +1,6 @@
 // Reads the cord back off the screen as a player would, with no help from the board's code.
 import extra/tui { Color, Frame }
-import ./grid { Axis, Grid, Line }
+import ../grid { Axis, Grid, Line }
 
 pub const red = Color.numbered(196)
 pub const green = Color.numbered(40)

@@ -4,7 +4,7 @@
 // plain loop. For a grid of size n, put t^w in a matrix for each point between the lines, where the
 // cord winds w times around that point. The determinant is ±t^k (1 - t)^(n - 1) Δ(t), for some k
 // (Manolescu, Ozsváth and Sarkar, "A combinatorial description of knot Floer homology").
-import ./grid { Grid }
+import ../grid { Grid }
 
 const prime = 1_000_000_007
 const sample = 123_456_789
