@@ -1,5 +1,5 @@
 // These read the help off the screen, as a player would.
-import ./view { Player, down, up }
+import ./test_helpers/player { Player, down, up }
 
 const every_word = """
   Shrink the cord to a plain square, or decide that it can't be done and call it a knot.

@@ -4,9 +4,9 @@ import ./scramble { scramble }
 import ./shape { Shape }
 import ./test_helpers/alexander { fingerprint }
 import ./test_helpers/picture { Picture }
+import ./test_helpers/player { Player, down, left, named_key, right, words_of }
 import ./test_helpers/samples { any_grid, column, grid_of, retraced, row, trefoil, wandered }
 import ./test_helpers/slow_search { distance_to_kink }
-import ./view { Player, down, left, right }
 
 test "a kink, a dead end and the square each have their own answer" {
   expect hint_for(trefoil().with_kink(row(0), 3, :on)) == :kink(row(0))
@@ -72,15 +72,6 @@ test "cords that are drawn alike get the same hint" {
 }
 
 // The rest of these tests press h, and read the hint off the screen as a player would.
-
-// The words on the screen, however they're broken into lines.
-fn words_of(screen: Str) -> Text { screen.words().list().join(" ") }
-
-// The key that the hint on this screen says to press.
-pub fn named_key(screen: Str) -> Text? {
-  name = try words_of(try screen.cut_text("Hint: press ").1).words().first()
-  if name == "space" { " " } else { name }
-}
 
 fn press_named_key(edit player: Player) -> Text {
   player.press(named_key(player.press("")) else panic("no key is named"))
@@ -251,22 +242,11 @@ test "at 40 by 12 the whole hint can be read" {
   expect words_of(player.press("h")).contains(hint.trim())
 }
 
-// Shrinks the tangle to its shape's size without pressing h.
-pub fn shrink_unaided(edit player: Player) {
-  loop {
-    _ = player.press(match hint_for(player.app.cord()) {
-      :lead(lead) => player.keys_for(lead.move)
-      :kink(_) => " "
-      else => return
-    })
-  }
-}
-
 test "a hint comes off the win, and the next tangle starts with none" {
   var player = Player.start(1, 4)
   expect not player.press("").contains("Hints")
   _ = player.press("hshuh")
-  shrink_unaided(edit player)
+  player.shrink_unaided()
   expect player.press("").contains(each("+110 points", "Score 110   Hints -10\n"))
   screen = player.press("\r")
   expect screen.contains("Level 2   Score 110") and not screen.contains("Hints")
@@ -275,7 +255,7 @@ test "a hint comes off the win, and the next tangle starts with none" {
 
 test "the first dead end costs 10 for each row that the tangle began with, and settles nothing" {
   var player = Player.start(1, 10)
-  shrink_unaided(edit player)
+  player.shrink_unaided()
   dead_end = "Dead end: no kink can be reached from here."
   expect player.press("h").contains(each(dead_end, "5×5", "Score 0   Hints -70\n"))
   expect player.press("\r").contains("Untie this one first, or call it a knot.")
@@ -316,17 +296,17 @@ test "after starting over, a cord that was paid for is free, and still comes off
   expect player.press("ry").contains(each("7×7, 8 crossings", "Score 0   Hints -10\n"))
   screen = player.press("h")
   expect named_key(screen) == "s" and screen.contains("Hints -10\n")
-  shrink_unaided(edit player)
+  player.shrink_unaided()
   expect player.press("").contains("+110 points")
 }
 
 test "after starting over, a dead end that was paid for is free, and still comes off the win" {
   var player = Player.start(1, 10)
-  shrink_unaided(edit player)
+  player.shrink_unaided()
   dead_end = player.press("h")
   expect dead_end.contains(each("5×5", "Dead end", "Hints -70\n"))
   expect player.press("ry").contains("7×7")
-  shrink_unaided(edit player)
+  player.shrink_unaided()
   expect player.press("h") == dead_end and player.press("ky").contains("+20 points")
 }
 

@@ -3,7 +3,7 @@ import sockets { FakeSignals }
 import system { FakeEnv, FakeLog, FakeStdin, FakeStdout }
 import unix { FakeTerminal }
 import extra/tui
-import ./view { Player, down, left, up }
+import ./test_helpers/player { Player, down, left, up }
 
 with Env = FakeEnv.new(),
   Log = FakeLog.new(),

@@ -4,7 +4,7 @@ import ./board
 import ./grid { Grid, Spot }
 import ./puzzle { Puzzle }
 import ./test_helpers/picture { Picture }
-import ./view { Player, down, left, right, up }
+import ./test_helpers/player { Player, down, left, right, up }
 
 // The screen's lines between the header and the replay's status, and those from the status on.
 fn split_screen(screen: Str) -> (List<Text>, List<Text>) {

@@ -8,7 +8,7 @@ import ./grid { Move, Offset }
 import ./help
 import ./round { Round }
 
-const bindings: List<(Key, Action)> = [
+pub const bindings: List<(Key, Action)> = [
   (:up, :select(:row, :back)),
   (:down, :select(:row, :on)),
   (:left, :select(:column, :back)),

@@ -1,51 +1,15 @@
-// A Session runs the view with no terminal.
 import random
-import extra/tui { Color, Frame }
-import ./arrows { ArrowMender, Arrows }
+import extra/tui { Color }
 import ./game { Game, Level, skip_ahead }
 import ./grid { Axis, Grid, Line, Spot, Way }
-import ./hint { named_key, shrink_unaided }
 import ./puzzle { Puzzle, with_answer_of }
 import ./scramble { scramble }
 import ./shape { Shape }
 import ./test_helpers/alexander { fingerprint }
 import ./test_helpers/nearest_kink { expect_nearest }
 import ./test_helpers/picture { Picture, red }
+import ./test_helpers/player { Player, down, game_keys, left, named_key, right, up }
 import ./test_helpers/samples { column, row, scrambled }
-
-pub const up = "\x1b[A"
-pub const down = "\x1b[B"
-pub const right = "\x1b[C"
-pub const left = "\x1b[D"
-
-pub data Player { app: App, session: ui.Session, mender: ArrowMender = ArrowMender.new() }
-
-pub fn Player.new(take puzzle: Puzzle, size: (Int, Int) = (80, 24)) -> Player {
-  var game = Game.new(1, 1)
-  game.round = Round.new(puzzle)
-  Player { app: App.new(game), session: ui.Session.new(size) }
-}
-
-// As the program begins, given --level and --seed.
-pub fn Player.start(level: Level, seed: u64, size: (Int, Int) = (80, 24)) -> Player {
-  Player { app: App.new(Game.new(level, seed)), session: ui.Session.new(size) }
-}
-
-pub fn Player.look(edit self) -> Frame {
-  @session.render((edit provider) => with ui.View = edit provider { show(edit @app) })
-}
-
-// Returns the text on the screen afterward.
-pub fn Player.press(edit self, keys: Str) -> Text {
-  mended = with Arrows = edit @mender { Arrows.mend(keys) }
-  @session.send_keys(mended.utf8_lossy(), uses_alt: false)
-  @look().text()
-}
-
-pub fn Player.press_key(edit self, key: Key) -> Frame {
-  @session.send_event(:key(key, :plain))
-  @look()
-}
 
 // A 3 by 3 staircase.
 fn one_kink() -> Puzzle {
@@ -322,25 +286,6 @@ test "at 80 by 24 the replay fits up to level 14, and after that it doesn't foll
   expect corner.press(corner.keys_to(row(0)) + corner.keys_to(column(0)) + "kyv") == replay
 }
 
-// The arrows, and then the key for the move.
-pub fn Player.keys_for(self, move: Move) -> Text {
-  match move {
-    :roll(:row, way) => if way is :back { "W" } else { "S" }
-    :roll(:column, way) => if way is :back { "A" } else { "D" }
-    :swap(line) => @keys_to(line) + if line.axis is :row { "s" } else { "d" }
-    :remove_kink(line) => {
-      @keys_to(line)
-        + @keys_to(Line { axis: line.axis.across, place: @app.cord().run(line).low })
-        + " "
-    }
-  }
-}
-
-fn Player.keys_to(self, line: Line) -> Text {
-  steps = (line.place - @app.cursor.line(line.axis).place).floor_mod(@app.cord().size())
-  (if line.axis is :row { down } else { right }).repeat(steps)
-}
-
 test "the keys can solve a dealt loop" {
   var rng = random.new(each(0..6))
   puzzle = scramble(:plain_loop, each(7, 11), edit rng)
@@ -429,10 +374,6 @@ test "it takes two presses of q to give up points, even before the first move" {
   expect player.press("ky\rq").contains("Press q again") and not player.session.has_quit()
 }
 
-fn Player.expect_q_to_ask(edit self) {
-  expect @press("q").contains("Press q again to quit.") and not @session.has_quit()
-}
-
 test "q asks after the verdict, and a second q quits" {
   var player = Player.start(1, 10)
   expect player.press("ky").contains("Level 1   Score 70")
@@ -469,8 +410,8 @@ test "on any screen, q asks just when there's something to lose" {
 
 test "after one q, every other key does just what it would have done" {
   opening = each("W", "Wky")
-  for (key, action) in bindings {
-    if action is :quit { continue }
+  for key in game_keys {
+    if key is :char('q') { continue }
     var asked = Player.new(scrambled(:trefoil)), unasked = Player.new(scrambled(:trefoil))
     _ = asked.press(opening + "q")
     _ = unasked.press(opening)
@@ -502,8 +443,8 @@ test "once n has withdrawn the question, y does nothing, and u after r undoes a 
 
 test "after r, every key but y does just what it would have done, and so does a y after that" {
   opening = each("", "WD", "WDky")
-  for (key, action) in bindings {
-    if action is :confirm { continue }
+  for key in game_keys {
+    if key is :char('y') { continue }
     var asked = Player.start(1, 4), unasked = Player.start(1, 4)
     _ = asked.press(opening + "r")
     _ = unasked.press(opening)
@@ -536,7 +477,7 @@ test "y answers only the later of r and k" {
 
 test "rows removed before starting over earn nothing, and the next tangle is the same" {
   var player = Player.start(1, 10), steady = Player.start(1, 10)
-  shrink_unaided(edit player)
+  player.shrink_unaided()
   expect player.press("").contains("5×5") and player.press("ryky").contains("+70 points")
   next = player.press("\r")
   expect next == steady.press("ky\r") and next.contains(each("8×8", "Level 2   Score 70"))
@@ -556,14 +497,14 @@ test "after the verdict, starting over puts the cord back, but the tangle can't 
   var player = Player.start(1, u64(seed))
   dealt = (copy player.app.cord(), player.app.cursor)
   _ = player.press(call)
-  shrink_unaided(edit player)
+  player.shrink_unaided()
   score = player.app.game.score()
   expect player.press(each("", "v") + "ry").contains(verdict)
   expect (player.app.cord_on_show(), player.app.cursor) == dealt
   expect player.press("u").contains("There are no moves to undo.")
   player.expect_q_to_ask()
 
-  shrink_unaided(edit player)
+  player.shrink_unaided()
   expect player.press("ky").contains(verdict) and player.press("\r").contains("Score {score}\n")
 }
 
@@ -589,7 +530,7 @@ test "whatever is pressed, the verdict fits the cord, and undo reaches the start
 ) {
   var player = Player.new(scrambled(if is_knot { :trefoil } else { :plain_loop }))
   for choice in choices.first_items(40) {
-    _ = player.press_key(bindings[choice % bindings.size].0)
+    _ = player.press_key(game_keys[choice % game_keys.size])
     if player.session.has_quit() { return }
 
     if player.app.mode is :playing { Picture(player.look()).expect_cord(player.app.cord()) }
@@ -647,7 +588,7 @@ fn Twins.press(edit self, keys: Str) {
 test "no key gives the answer away before the verdict, whatever is on the screen" {
   (puzzle, other) = (scrambled(:plain_loop), scrambled(:trefoil))
   for opening in ["", "W", "k", "Wr", "?", "Wq", " "] {
-    for (key, _) in bindings {
+    for key in game_keys {
       var twins = Twins.new(puzzle, other)
       twins.press(opening)
       twins.press_key(key)
@@ -671,7 +612,7 @@ test "shrinking a tangle doesn't give the answer away" {
 test "no run of keys gives the answer away" (shape: Shape, other: Shape, choices: List<u8>) {
   var twins = Twins.new(scrambled(shape), Puzzle.new(other))
   for choice in choices.first_items(30) {
-    if twins.is_playing() { twins.press_key(bindings[choice % bindings.size].0) }
+    if twins.is_playing() { twins.press_key(game_keys[choice % game_keys.size]) }
   }
 }
 
@@ -708,7 +649,7 @@ test "any seeds that deal the same drawing look the same after the same keys" {
     pairs += 1
     var twins = Twins.start(level, first_seed, u64(seed))
     for _ in 0..8 {
-      if twins.is_playing() { twins.press_key(bindings[rng.below(bindings.size)].0) }
+      if twins.is_playing() { twins.press_key(game_keys[rng.below(game_keys.size)]) }
     }
   }
 
