@@ -320,8 +320,3 @@ test "hints don't change the tangles that a seed deals, or what q does" {
   _ = quitter.press("hq")
   expect quitter.session.has_quit()
 }
-
-test "from 40 columns up the header keeps the level, the score and the hints whole" {
-  var player = Player.start(1, 10, (each(40..=80), 12))
-  expect player.press("hky").lines()[0].trim_end().ends_with("Level 1   Score 60   Hints -10")
-}

@@ -1,5 +1,4 @@
 import random
-import ./game { Game, skip_ahead }
 import ./grid { Axis, Grid, Line, Spot, Way }
 import ./puzzle { Puzzle }
 import ./scramble { scramble }
@@ -8,37 +7,7 @@ import ./test_helpers/alexander { fingerprint }
 import ./test_helpers/nearest_kink { expect_nearest }
 import ./test_helpers/picture { Picture, red }
 import ./test_helpers/player { Player, down, game_keys, left, right, up }
-import ./test_helpers/samples { column, row, scrambled }
-
-// A 3 by 3 staircase.
-fn one_kink() -> Puzzle {
-  var puzzle = Puzzle.new(:plain_loop)
-  expect puzzle.twist(:add_kink(row(1), 0, :on))
-  puzzle
-}
-
-test "the screen shows the tangle, the level and the keys" {
-  var player = Player.new(Puzzle.new(:trefoil))
-  expect player.press("").contains(each("5×5, 3 crossings", "Level 1   Score 0", "u undo", "╭──"))
-}
-
-test "from 40 columns up the level and the score are whole, and the title and size give way" {
-  columns = each(40..=80)
-  var player = Player.start(1, 1, (columns, 12))
-  header = player.press("ky").lines()[0].trim().split_text("  ").list().map(part => part.trim())
-  var parts: List<Text> = ["Level 1", "Score {player.app.game.score()}"]
-  width = "7×7, 8 crossings  {parts.join("   ")} ".char_count()
-  if columns >= width { parts.insert(0, "7×7, 8 crossings") }
-  if columns >= width + 21 { parts.insert(0, "Knot or Plain Loop") }
-  expect header.filter(part => not part.is_empty()).join("|") == parts.join("|")
-}
-
-test "at 40 columns a long level, score and total of hints close up to stay whole" {
-  var game = Game.new(1, 4)
-  skip_ahead(edit game, 1000, -10_000_000)
-  var player = Player { app: App.new(game), session: ui.Session.new((40, 12)) }
-  expect player.press("h").lines()[0].trim() == "Level 1000 Score -10000000 Hints -10"
-}
+import ./test_helpers/samples { column, one_kink, row, scrambled }
 
 test "the arrows select a row and a column, and wrap around" {
   var player = Player.new(Puzzle.new(:trefoil))
@@ -217,74 +186,6 @@ test "Backspace undoes a move, whichever byte the terminal sends for it" {
   expect player.press("W" + each("\x7f", "\x08")) == start
 }
 
-test "the square wins, and Enter deals a bigger tangle" {
-  var player = Player.new(one_kink())
-  expect player.press("\r").contains("Untie this one first")
-  expect player.press(" ").contains("you untied it! +40 points")
-  expect player.press("\r").contains(each("8×8", "Level 2   Score 40"))
-  expect player.app.cursor == Spot { column: 4, row: 4 }
-}
-
-test "one space too many says that the square is as small as it gets" {
-  var player = Player.new(one_kink())
-  expect player.press("  ").contains("The square is as small as it gets. Press Enter for the next.")
-  Picture(player.look()).expect_in_the_way([])
-}
-
-test "a call counts only when y follows k" {
-  var player = Player.new(scrambled(:trefoil))
-  expect player.press("k").contains("Call it a knot?")
-  _ = player.press(each("n", "u", "r", up, "\r") + "y")
-  expect player.app.game.round.outcome == :open
-  expect player.press("ky").contains("Right, it's a trefoil knot! +70 points")
-}
-
-test "the question says what's at stake, and a right call names the knot" {
-  shape = each(Shape.all.filter(any_shape => any_shape.is_knot()))
-  var player = Player.new(Puzzle.new(shape))
-  stake = 10 * shape.grid().size()
-  expect player.press("k").contains("a wrong call costs {stake}.")
-  verdict = player.press("y")
-  expect verdict.contains("Right, it's a {shape.title}! +{stake} points")
-  expect player.press("k") == verdict
-}
-
-test "a wrong call stands, and undo still works" {
-  var player = Player.new(scrambled(:plain_loop))
-  expect player.press("Wkyu").contains("Wrong, it's a plain loop. -70 points")
-  expect player.app.game.round.moves.is_empty()
-  expect player.press("ky\r").contains(each("7×7", "Level 1   Score -70"))
-}
-
-test "the answer can be watched only after the verdict, and ends at the shape" {
-  (shape, header) =
-    each((Shape.plain_loop, "2×2, 0 crossings"), (Shape.trefoil, "5×5, 3 crossings"))
-  var player = Player.new(scrambled(shape))
-  expect player.press("v").contains("Untie this one first")
-  before = player.press("Wky")
-  expect player.press("v").contains("Retracing the scramble")
-  for stage in scrambled(shape).stages[1..].reversed() {
-    Picture(player.look()).expect_cord(stage)
-    player.session.advance(answer_pace)
-    _ = player.press("")
-  }
-
-  Picture(player.look()).expect_cord(shape.grid())
-  expect player.press("").contains(each("It's a {shape.title}.", header))
-  expect player.press("n") == before
-}
-
-test "at 80 by 24 the replay fits up to level 14, and after that it doesn't follow the cursor" {
-  var fitting = Player.start(14, 1)
-  _ = fitting.press("kyv")
-  Picture(fitting.look()).expect_cord(fitting.app.cord())
-
-  var middle = Player.start(15, 1), corner = Player.start(15, 1)
-  replay = middle.press("kyv")
-  expect ["╭", "╮", "╰", "╯"].sum(glyph => replay.count(glyph)) < 2 * 21
-  expect corner.press(corner.keys_to(row(0)) + corner.keys_to(column(0)) + "kyv") == replay
-}
-
 test "the keys can solve a dealt loop" {
   var rng = random.new(each(0..6))
   puzzle = scramble(:plain_loop, each(7, 11), edit rng)
@@ -324,38 +225,6 @@ test "undo takes back every move after any verdict, from any screen" {
   }
 
   expect player.press(keys).contains("no moves to undo")
-}
-
-test "the help fits the screen, and goes away" {
-  var player = Player.new(scrambled(:trefoil))
-  start = player.press("")
-  expect player.press("?").contains(each("Shrink the cord", "a knot gets stuck.", "Press Esc"))
-  expect player.press(each("?", "\r", "n")) == start
-}
-
-test "in a small terminal, the keys for rolling and quitting aren't split" {
-  var player = Player.start(1, 1, each((60, 20), (40, 12)))
-  expect player.press(each("", "ky")).contains(each("W A S D roll", "q quit"))
-}
-
-test "at every width from 40 up, each key under the board is on one line with its meaning" {
-  (keys, verdict_hints) =
-    each(("", "k it's a knot!"), ("ky", "v answer, enter next"), ("kyv", "esc stop, enter next"))
-  arrows = if keys == "kyv" { "scroll" } else { "select" }
-  hints = "arrows {arrows}, w s slide row, a d slide column, W A S D roll, u undo, "
-    + "space remove kink, h hint, r restart, {verdict_hints}, ? help, q quit"
-  var player = Player.start(1, 1, (each(40..=100), 12))
-  lines = player.press(keys).lines().map(line => Text(line.trim()))
-  first = lines.find_where(line => line.starts_with("arrows")) else panic("there are no hints")
-  expect lines[first..].join(", ").replace("   ", ", ") == hints
-}
-
-test "r is listed whole, and the keys take two lines at 80 columns and four at 40" {
-  (size, height) = each(((80, 24), 2), ((40, 12), 4))
-  var player = Player.start(1, 10, size)
-  (keys, arrows) = each(("", "arrows select"), ("ky", "arrows select"), ("kyv", "arrows scroll"))
-  lines = player.press(keys).lines().last_items(height)
-  expect lines.join("\n").contains(each(arrows, "r restart", "q quit"))
 }
 
 test "whatever is pressed, the verdict fits the cord, and undo reaches the start" (

@@ -58,3 +58,10 @@ pub fn wandered(start: Grid, tries: Int, seed: u64) -> Grid {
 
   cord
 }
+
+// A 3 by 3 staircase.
+pub fn one_kink() -> Puzzle {
+  var puzzle = Puzzle.new(:plain_loop)
+  expect puzzle.twist(:add_kink(row(1), 0, :on))
+  puzzle
+}

@@ -1,5 +1,6 @@
 // These read the help off the screen, as a player would.
-import ./test_helpers/player { Player, down, up }
+import ../test_helpers/player { Player, down, up }
+import ../test_helpers/samples { scrambled }
 
 const every_word = """
   Shrink the cord to a plain square, or decide that it can't be done and call it a knot.
@@ -81,6 +82,13 @@ test "at 80 by 24 the help is all in view, and the arrows change nothing" {
   screen = player.press("?")
   expect_whole(rows_in_view(screen))
   expect not screen.contains("for more") and player.press(each(down, up)) == screen
+}
+
+test "the help fits the screen, and goes away" {
+  var player = Player.new(scrambled(:trefoil))
+  start = player.press("")
+  expect player.press("?").contains(each("Shrink the cord", "a knot gets stuck.", "Press Esc"))
+  expect player.press(each("?", "\r", "n")) == start
 }
 
 test "enlarging the terminal at the help's end brings all of it into view" {

@@ -1,5 +1,5 @@
 // Each call of `press` is a piece of input that the parser has stopped waiting after.
-import ./test_helpers/player { Player }
+import ../test_helpers/player { Player }
 
 const arrows: List<Text> = [
   "\x1b[A", "\x1b[B", "\x1b[C", "\x1b[D", "\x1bOA", "\x1bOB", "\x1bOC", "\x1bOD",

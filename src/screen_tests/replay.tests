@@ -1,10 +1,12 @@
 // These watch the replay of the answer, and scroll it, as a player would.
 import extra/tui { Frame }
-import ./board
-import ./grid { Grid, Spot }
-import ./puzzle { Puzzle }
-import ./test_helpers/picture { Picture }
-import ./test_helpers/player { Player, down, left, right, up }
+import ../board
+import ../grid { Grid, Spot }
+import ../puzzle { Puzzle }
+import ../shape { Shape }
+import ../test_helpers/picture { Picture }
+import ../test_helpers/player { Player, down, left, right, up }
+import ../test_helpers/samples { column, row, scrambled }
 
 // The screen's lines between the header and the replay's status, and those from the status on.
 fn split_screen(screen: Str) -> (List<Text>, List<Text>) {
@@ -59,6 +61,35 @@ fn expect_view(edit player: Player, column: Size, row: Size) {
       lines[y].pad_end(2 * frame.columns).char_list()[indent..].first_items(shown.size) == shown
     }
   }
+}
+
+test "the answer can be watched only after the verdict, and ends at the shape" {
+  (shape, header) =
+    each((Shape.plain_loop, "2×2, 0 crossings"), (Shape.trefoil, "5×5, 3 crossings"))
+  var player = Player.new(scrambled(shape))
+  expect player.press("v").contains("Untie this one first")
+  before = player.press("Wky")
+  expect player.press("v").contains("Retracing the scramble")
+  for stage in scrambled(shape).stages[1..].reversed() {
+    Picture(player.look()).expect_cord(stage)
+    player.session.advance(250ms)
+    _ = player.press("")
+  }
+
+  Picture(player.look()).expect_cord(shape.grid())
+  expect player.press("").contains(each("It's a {shape.title}.", header))
+  expect player.press("n") == before
+}
+
+test "at 80 by 24 the replay fits up to level 14, and after that it doesn't follow the cursor" {
+  var fitting = Player.start(14, 1)
+  _ = fitting.press("kyv")
+  Picture(fitting.look()).expect_cord(fitting.app.cord())
+
+  var middle = Player.start(15, 1), corner = Player.start(15, 1)
+  replay = middle.press("kyv")
+  expect ["╭", "╮", "╰", "╯"].sum(glyph => replay.count(glyph)) < 2 * 21
+  expect corner.press(corner.keys_to(row(0)) + corner.keys_to(column(0)) + "kyv") == replay
 }
 
 test "the arrows bring the top and the bottom of the answer into view, and Esc goes back" {
