@@ -38,6 +38,14 @@ test "after a win, the first q asks and the second quits" {
   expect Stdout.out.ends_with("Level 1, score 70.\n")
 }
 
+test "a level beyond 100 is printed on the way out" {
+  set_time_limit(120s)
+  run_as_written()
+  Env.arguments = ["--level", "100", "--seed", "7"]
+  Stdin.after(1s, "ky\rqq")
+  expect main() == 0 and Stdout.out.ends_with("Level 101, score 1060.\n")
+}
+
 test "one q quits at any starting level, once every move is undone" {
   run_as_written()
   Env.arguments = ["--level", "5", "--seed", "1"]
@@ -93,6 +101,16 @@ test "--level sets the first tangle's size" {
 test "a level below 1 or above 100 is refused" {
   Env.arguments = ["--level", each("0", "101")]
   expect main() == 2 and Log.lines.any(line => line.contains("--level"))
+}
+
+test "a seed is any number that fits in 64 bits" {
+  run_as_written()
+  expect opening_screen(["--seed", "18446744073709551615"]).contains("7×7")
+}
+
+test "any other seed is refused" {
+  Env.arguments = ["--seed", each("abc", "-1", "18446744073709551616")]
+  expect main() == 2 and Log.lines.any(line => line.contains("--seed"))
 }
 
 // Plays seed 4, where each piece of input comes that long after the last. Returns the last screen.

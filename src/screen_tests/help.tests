@@ -91,6 +91,16 @@ test "the help fits the screen, and goes away" {
   expect player.press(each("?", "\r", "n")) == start
 }
 
+fn bottom_line(screen: Str) -> Text { screen.lines().last_items(1)[0].trim() }
+
+test "the bottom line says which ways the help scrolls" {
+  var player = Player.start(1, 1, (40, 12)), roomy = Player.start(1, 1)
+  expect bottom_line(player.press("?")) == "↓ for more. Press Esc to go back."
+  expect bottom_line(player.press(down)) == "↑↓ for more. Press Esc to go back."
+  expect bottom_line(player.press(down.repeat(100))) == "↑ to reread. Press Esc to go back."
+  expect bottom_line(roomy.press("?")) == "Press Esc to go back."
+}
+
 test "enlarging the terminal at the help's end brings all of it into view" {
   var player = Player.start(1, 1, (40, 12))
   _ = player.press("?" + down.repeat(100))

@@ -81,6 +81,16 @@ test "the answer can be watched only after the verdict, and ends at the shape" {
   expect player.press("n") == before
 }
 
+test "the replay counts down to its last move, and v starts it again" {
+  var player = Player.start(1, 4)
+  _ = player.press("kyv")
+  _ = watch_until(edit player, 1)
+  expect player.status_after("") == "Retracing the scramble: 1 move to go."
+  _ = watch_until(edit player, 0)
+  expect player.status_after("") == "It's a plain loop."
+  expect player.status_after("v") == "Retracing the scramble: 18 moves to go."
+}
+
 test "at 80 by 24 the replay fits up to level 14, and after that it doesn't follow the cursor" {
   var fitting = Player.start(14, 1)
   _ = fitting.press("kyv")
@@ -239,6 +249,18 @@ test "a terminal that takes a second to draw slows only a short replay" {
   }
 
   expect player.press("").contains("{moves_left} moves to go")
+}
+
+test "after the program is suspended, a short replay goes on by one move, and a long one catches up" {
+  set_time_limit(120s)
+  (level, seed, pause, status) = each(
+    (1, 4, 10s, "Retracing the scramble: 17 moves to go."),
+    (100, 1, 35s, "It's a plain loop."),
+  )
+  var player = Player.start(level, u64(seed))
+  _ = player.press("kyv")
+  player.session.advance(pause)
+  expect player.status_after("") == status
 }
 
 test "the largest replay plays on from its corner, and ends on time with the square in view" {

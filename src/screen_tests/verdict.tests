@@ -28,6 +28,15 @@ test "a call counts only when y follows k" {
   expect player.press("ky").contains("Right, it's a trefoil knot! +70 points")
 }
 
+test "a key that isn't the game's leaves the question up, and Esc withdraws it" {
+  var player = Player.start(1, 4)
+  opening = player.look().runs()
+  question = "Call it a knot? It's final, and a wrong call costs 70. Press y or n."
+  expect player.status_after("k") == question and player.status_after("x") == question
+  expect player.press_key(:escape).runs() == opening
+  expect player.press_key(:char('y')).runs() == opening
+}
+
 test "the question says what's at stake, and a right call names the knot" {
   shape = each(Shape.all.filter(any_shape => any_shape.is_knot()))
   var player = Player.new(Puzzle.new(shape))
@@ -43,4 +52,13 @@ test "a wrong call stands, and undo still works" {
   expect player.press("Wkyu").contains("Wrong, it's a plain loop. -70 points")
   expect player.app.game.round.moves.is_empty()
   expect player.press("ky\r").contains(each("7×7", "Level 1   Score -70"))
+}
+
+test "play goes on beyond level 100" {
+  set_time_limit(120s)
+  var player = Player.start(100, 7)
+  expect player.status_after("ky")
+    == "Right, it's a stevedore knot! +1060 points. Press Enter for the next."
+  header = player.press("\r").lines()[0]
+  expect header.contains("107×107") and header.contains("Level 101")
 }

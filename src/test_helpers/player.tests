@@ -47,6 +47,11 @@ pub fn Player.press_key(edit self, key: Key) -> Frame {
   @look()
 }
 
+// Returns the line under the board afterward. At 80 columns, only two lines of keys are below it.
+pub fn Player.status_after(edit self, keys: Str) -> Text {
+  @press(keys).lines().last_items(3)[0].trim()
+}
+
 // The arrows, and then the key for the move.
 pub fn Player.keys_for(self, move: Move) -> Text {
   match move {
