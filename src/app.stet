@@ -1,4 +1,5 @@
 // The state of the interface, and what the player can do to it. It knows nothing about keys.
+import ./cursor { likeliest_kink, on_same_strands }
 import ./game { Game }
 import ./grid { Axis, Grid, Line, Move, Offset, Spot, Way, smallest_size }
 import ./hint { Hint, hint_for }
@@ -269,7 +270,7 @@ pub fn App.scroll_help(edit self, top: Size) {
 fn App.play(edit self, move: Move) {
   before: Grid = @cord()
   if @game.round.play(move) {
-    @cursor = follow(@cursor, move, before, @game.round.cord())
+    @cursor = on_same_strands(@cursor, move, before, @game.round.cord())
   } else {
     @notice = :refused(move)
   }
@@ -286,7 +287,7 @@ fn App.remove_kink(edit self) {
 fn App.undo(edit self) {
   before: Grid = @cord()
   if @game.round.moves.last() is some(move) and @game.round.undo() {
-    @cursor = follow(@cursor, move, before, @game.round.cord())
+    @cursor = on_same_strands(@cursor, move, before, @game.round.cord())
   } else {
     @notice = :nothing_to_undo
   }
@@ -301,45 +302,4 @@ fn App.give_hint(edit self) {
   hint = @game.round.take_hint()
   @cursor = hint.cursor(@cord()) else @cursor
   @notice = :hint(hint)
-}
-
-// The kink that's nearest to the cursor. If there's none, the shorter of the two selected runs.
-fn likeliest_kink(cord: Grid, cursor: Spot) -> Line {
-  claim every line: Line {
-    if cord.allows(:remove_kink(line)) { cord.allows(:remove_kink(result)) }
-  }
-
-  kinks = cord.kinks()
-  if kinks.min_by(kink => distance(cord, cursor, kink)) is some(nearest) { return nearest }
-
-  (row, column) = (cursor.line(:row), cursor.line(:column))
-  if cord.run(column).length() < cord.run(row).length() { column } else { row }
-}
-
-// A kink in a selected line comes before any other.
-fn distance(cord: Grid, cursor: Spot, kink: Line) -> (Bool, Int) {
-  aside = (kink.place - cursor.line(kink.axis).place).abs()
-  (run, place) = (cord.run(kink), cursor.line(kink.axis.across).place)
-  along = min((run.low - place).abs(), (run.high - place).abs())
-  (aside > 0, aside + along)
-}
-
-// The cursor stays on the same two strands when `move` is made, or taken back.
-fn follow(cursor: Spot, move: Move, before: Grid, after: Grid) -> Spot {
-  Spot {
-    column: new_place(cursor.line(:column), move, before, after),
-    row: new_place(cursor.line(:row), move, before, after),
-  }
-}
-
-fn new_place(line: Line, move: Move, before: Grid, after: Grid) -> Size {
-  :remove_kink(kink) =
-    move else return after.order(line.axis).places[before.order(line.axis).index_of(line.place)]
-
-  // Two lines come or go: the kink's own, and the one at its high end, which joins its neighbor.
-  growth = after.size() - before.size()
-  if growth < 0 and line == kink { return min(line.place, after.size() - 1) }
-  ends = if growth < 0 { before.run(kink) } else { after.run(kink) }
-  gap = if line.axis == kink.axis { kink.place } else { ends.high }
-  if line.place >= gap { line.place + growth } else { line.place }
 }
