@@ -2,8 +2,8 @@
 import ./cursor { likeliest_kink, on_same_strands }
 import ./game { Game }
 import ./grid { Axis, Grid, Line, Move, Offset, Spot, Way, smallest_size }
-import ./hint { Hint, hint_for }
-import ./round { Round }
+import ./hint { Hint }
+import ./promises
 
 pub type Action =
   | select(Axis, Way)
@@ -24,7 +24,8 @@ pub type Action =
 // Why the last action did nothing, or the hint that it asked for.
 pub type Notice = refused(Move) | already_square | nothing_to_undo | not_settled | hint(Hint)
 
-// A mode other than `playing` lasts only until the next action, so every key works in each of them.
+// A mode other than `playing` lasts only until the next action. Scrolling isn't an action, so the
+// help and the replay stay open through the arrows that they take for it.
 pub type Mode =
   | playing
   | confirming_call
@@ -65,128 +66,15 @@ pub fn App.future_kink(self) -> Line? {
 }
 
 pub fn App.act(edit self, action: Action) {
-  spec was = old @game.round
-  spec is_restart = action is :confirm and old @mode is :confirming_restart
-
-  // **Undo is always available,** in every mode, and whatever the verdict.
-  claim if action is :undo and was.moves.size > 0 {
-    @game.round.stages == was.stages[..was.moves.size] and @notice is none and @mode is :playing
-  }
-
-  // The cord changes only as the player asks, so nothing else can lose or add a move.
-  claim match action {
-    :slide(axis, way) => @has_tried(was, was.cord().slide((old @cursor).line(axis), way))
-    :roll(axis, way) => @has_tried(was, :roll(axis, way))
-    :remove_kink if was.cord().size() > smallest_size =>
-      @has_tried(was, :remove_kink(likeliest_kink(was.cord(), old @cursor)))
-    :undo if was.moves.size > 0 => @game.round.moves.size == was.moves.size - 1
-    :confirm if is_restart => @cord() == was.puzzle.tangle() and @game.round.moves.size == 0
-    :next_tangle if was.outcome is not :open => true
-    else => @game.round.stages == was.stages
-  }
-
-  // A refused move changes nothing.
-  claim if @notice is some(:refused(move)) {
-    not @cord().allows(move) and @game.round == was and @cursor == old @cursor
-  }
-
-  // Removing a kink is refused only if no run anywhere is one step long.
-  claim if @notice is some(:refused(:remove_kink(_))) {
-    every line: Line {
-      if line.place < @cord().size() { @cord().run(line).high > @cord().run(line).low + 1 }
-    }
-  }
-
-  // **A hint depends only on the cord, and changes neither the cord, what undo will do, the verdict
-  // nor the score.** It ends the help, a replay or a question.
-  claim if action is :ask_for_hint {
-    @notice == some(:hint(hint_for(was.cord())))
-      and @mode is :playing
-      and @game.round.stages == was.stages
-      and @game.round.moves == was.moves
-      and @game.round.outcome == was.outcome
-      and @game.score() == (old @game).score()
-  }
-
-  // A hint lasts until the next action, and nothing else is charged for or refunded.
-  claim if action is not :ask_for_hint { @notice is not some(:hint(_)) }
-  claim if action is not :ask_for_hint and (was.outcome is :open or action is not :next_tangle) {
-    @game.round.hint_costs == was.hint_costs
-  }
-
-  // **What a hint says to do is never refused,** from where it leaves the cursor.
-  claim if @notice is some(:hint(:lead(lead))) {
-    @cord().allows(lead.move)
-      and if lead.move is :swap(line) { @cord().slide(@cursor.line(line.axis), :on) == lead.move }
-  }
-
-  claim if @notice is some(:hint(:kink(line))) {
-    @cord().allows(:remove_kink(line)) and @cursor.line(line.axis) == line
-  }
-
-  // The verdict comes only from reaching the square, or from a call that was asked for first.
-  claim if was.outcome is :open {
-    match @game.round.outcome {
-      :open => true
-      :untied => @cord().size() == smallest_size
-      :called(_) | :miscalled => action is :confirm and old @mode is :confirming_call
-    }
-  }
-
-  // A confirmed call always brings the verdict.
-  claim if action is :ask_to_call and was.outcome is :open { @mode is :confirming_call }
-  claim if action is :confirm and old @mode is :confirming_call { @game.round.outcome is not :open }
-
-  // **Starting over always asks first,** in every mode. Any other action withdraws the question.
-  claim (@mode is :confirming_restart) == (action is :ask_to_restart)
-  claim if action is :ask_to_restart { identical(@game, old @game) and @cursor == old @cursor }
-
-  // Starting over puts the cursor back, is free, and neither brings a verdict nor takes one back.
-  claim if is_restart {
-    @cursor == @cord().middle()
-      and @mode is :playing
-      and @notice is none
-      and @game.round.outcome == was.outcome
-      and @game.score() == (old @game).score()
-  }
-
-  // **Starting over never refunds a hint,** or forgets what was paid for.
-  claim if is_restart { @game.round.has_same_hints_as(was) }
-
-  // A tangle is left only once it's settled, and from then until it's left, the score stands.
-  claim if was.outcome is :open or action is not :next_tangle {
-    @game.round.puzzle == was.puzzle and @game.level == old @game.level
-  }
-
-  claim if was.outcome is not :open { @game.score() == (old @game).score() }
-
-  // **Starting over never changes which tangles come next.** Only going on to one moves the dealer.
-  claim if action is not :next_tangle { @game.deals_like(old @game) }
-
-  // **Opening the help and closing it change nothing in the game.** It opens at its top.
-  spec was_reading = old @mode is :reading_help(_)
-  claim if action is :toggle_help | :dismiss or (action is :next_tangle and was_reading) {
-    identical(@game, old @game) and @cursor == old @cursor
-  }
-
-  claim if action is :toggle_help and not was_reading { @mode == :reading_help(0) }
-
-  // Quitting asks first, unless there's nothing to lose. Any other action withdraws the question.
-  claim if action is :quit {
-    is_untouched = old @game.is_first_round and was.outcome is :open and was.moves.size == 0
-    is_final = is_untouched or old @mode is :confirming_quit
-    @notice is none and @mode == if is_final { :finished } else { :confirming_quit }
-  } else {
-    @mode is not :confirming_quit and @mode is not :finished
-  }
-
-  // **One press never loses a move, a verdict, a level or a score.**
-  claim if @mode is :finished and old @mode is not :confirming_quit {
-    was.moves.size == 0
-      and was.outcome is :open
-      and @game.level == @game.starting_level
-      and @game.score() == 0
-  }
+  // Each of these has all that's promised on its subject.
+  claim promises.moving(old self, action, self)
+  claim promises.refusals(old self, self)
+  claim promises.undo(old self, action, self)
+  claim promises.hints(old self, action, self)
+  claim promises.verdict(old self, action, self)
+  claim promises.starting_over(old self, action, self)
+  claim promises.help(old self, action, self)
+  claim promises.quitting(old self, action, self)
 
   @notice = none
   mode = replace(edit @mode, :playing)
@@ -213,15 +101,6 @@ pub fn App.act(edit self, action: Action) {
       :confirming_quit
     }
     :dismiss => {}
-  }
-}
-
-// Whether just this move was made, if it was allowed, and otherwise refused with a notice.
-spec fn App.has_tried(self, was: Round, move: Move) -> Bool {
-  if was.cord().allows(move) {
-    @game.round.moves == was.moves + [move] and @notice is none
-  } else {
-    @notice == some(:refused(move))
   }
 }
 

@@ -1,5 +1,6 @@
 import random
 import ./puzzle { Puzzle }
+import ./round { Round }
 
 // An 8 by 8 trefoil, with three kinks added anywhere.
 fn kinked_game(seed: u64) -> Game {
