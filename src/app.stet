@@ -1,8 +1,9 @@
 // The state of the interface, and what the player can do to it. It knows nothing about keys.
 import ./cursor { likeliest_kink, on_same_strands }
 import ./game { Game }
-import ./grid { Axis, Grid, Line, Move, Offset, Spot, Way, smallest_size }
+import ./grid { Axis, Grid, Line, Move, Spot, Way, smallest_size }
 import ./hint { Hint }
+import ./layout { Offset }
 import ./promises
 
 pub type Action =

@@ -2,12 +2,20 @@ import ./test_helpers/samples { SmallSize, any_grid, column, grid_of, row, trefo
 
 fn picture(cord: Grid, marks: Marks, size: (Int, Int)) -> List<Text> {
   var frame = Frame.new(size)
-  draw(edit frame, cord, marks)
-  frame.text().lines().map(line => Text(line.trim_end()))
+  draw_in_play(edit frame, cord, marks)
+  lines_of(frame)
 }
 
+fn unmarked_picture(cord: Grid, size: (Int, Int)) -> List<Text> {
+  var frame = Frame.new(size)
+  draw_replay(edit frame, cord, Offset {})
+  lines_of(frame)
+}
+
+fn lines_of(frame: Frame) -> List<Text> { frame.text().lines().map(line => Text(line.trim_end())) }
+
 test "the vertical strand is on top" {
-  expect picture(trefoil(), Marks {}, (21, 6)) == [
+  expect unmarked_picture(trefoil(), (21, 6)) == [
     "",
     "  ╭───────╮   ·   ·",
     "  │   ╭───│───╮   ·",
@@ -80,7 +88,7 @@ fn corners_along(cells: List<List<Char>>) -> List<(Int, Int)> {
 
 test "the picture is the cord" (size: SmallSize, seed: u64, extra_width: u8, extra_height: u8) {
   cord = any_grid(size, seed)
-  lines = picture(cord, Marks {}, (28 + extra_width / 2, 13 + extra_height / 8))
+  lines = unmarked_picture(cord, (28 + extra_width / 2, 13 + extra_height / 8))
   corners = corners_along(lines.map(line => line.char_list()))
   xs = Set.of(corners.map(corner => corner.0)).keys().sorted()
   ys = Set.of(corners.map(corner => corner.1)).keys().sorted()

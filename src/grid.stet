@@ -30,9 +30,6 @@ pub fn Spot.on(self, line: Line) -> Spot {
   }
 }
 
-// How many columns to the right of the grid's middle something is, and how many rows below it.
-pub data Offset { columns: Int = 0, rows: Int = 0 }
-
 // Where the cord's run in a row or a column begins and ends.
 pub data Run { low: Size, high: Size }
 

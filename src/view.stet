@@ -4,8 +4,9 @@ import extra/term_ui as ui
 import extra/tui { Key, Run, Style }
 import ./app { Action, App, Notice }
 import ./board
-import ./grid { Move, Offset }
+import ./grid { Move }
 import ./help
+import ./layout { Offset }
 import ./round { Round }
 
 pub const bindings: List<(Key, Action)> = [
@@ -76,7 +77,7 @@ fn tangle(app: App) {
     future_kink: app.future_kink(),
   }
 
-  ui.canvas((edit frame) => board.draw(edit frame, app.cord(), marks))
+  ui.canvas((edit frame) => board.draw_in_play(edit frame, app.cord(), marks))
 }
 
 // Shows the answer's current stage, and takes the arrows.
@@ -84,11 +85,11 @@ fn replay(edit app: App, scroll: Offset) {
   ui.with_size((columns, rows) => {
     for (key, action) in bindings {
       if action is :select(axis, way) and ui.is_pressed(key) {
-        app.scroll_answer(board.scroll_once(columns, rows, app.cord_on_show(), scroll, axis, way))
+        app.scroll_answer(scroll.stepped(axis, way, columns, rows, app.cord_on_show().size()))
       }
     }
 
-    ui.canvas((edit frame) => board.draw(edit frame, app.cord_on_show(), board.Marks { scroll }))
+    ui.canvas((edit frame) => board.draw_replay(edit frame, app.cord_on_show(), scroll))
   })
 }
 

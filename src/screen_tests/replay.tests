@@ -2,6 +2,7 @@
 import extra/tui { Frame }
 import ../board
 import ../grid { Grid, Spot }
+import ../layout { Offset }
 import ../puzzle { Puzzle }
 import ../shape { Shape }
 import ../test_helpers/picture { Picture }
@@ -32,7 +33,7 @@ fn watch_until(edit player: Player, moves_left: Size) -> Duration {
 // All of a grid that's too large for a terminal of this width, at the scale that it has there.
 fn whole_picture(cord: Grid, columns: Int) -> List<List<Char>> {
   var frame = Frame.new((max(columns, 2 * cord.size() + 3), cord.size() + 1))
-  board.draw(edit frame, cord, board.Marks { cursor: none })
+  board.draw_replay(edit frame, cord, Offset {})
   frame.text().lines()[1..].map(line => line.trim().char_list())
 }
 
