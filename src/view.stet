@@ -1,13 +1,12 @@
 // What the screen shows, and what each key does.
 import bytes { encode_to, try_decode }
 import extra/term_ui as ui
-import extra/tui { Key, Run, Style }
-import ./app { Action, App, Notice }
+import extra/tui { Key, Style }
+import ./app { Action, App }
 import ./board
-import ./grid { Move }
 import ./help
 import ./layout { Offset }
-import ./round { Round }
+import ./status
 
 pub const bindings: List<(Key, Action)> = [
   (:up, :select(:row, :back)),
@@ -66,7 +65,7 @@ pub fn show(edit app: App) {
 
   header(app)
   if app.mode is :watching(_, scroll) { replay(edit app, scroll) } else { tangle(app) }
-  ui.styled_text([status(app)], align: :center)
+  status.show(app)
   key_rows(app)
 }
 
@@ -106,8 +105,7 @@ fn play_answer(edit app: App) {
   })
 }
 
-// The tally stays whole. If there's too little room, the title goes, and then the
-// size.
+// The tally stays whole. If there's too little room, the title goes, and then the size.
 fn header(app: App) {
   size = app.cord_on_show().size()
   crossings = app.cord_on_show().crossing_count().with_noun("crossing", "crossings")
@@ -128,90 +126,6 @@ fn tally(app: App, columns: Int) -> Text {
   if app.game.round.hint_costs > 0 { parts.push("Hints -{app.game.round.hint_costs}") }
   spaced = parts.join("   ") + " "
   if spaced.size <= columns { spaced } else { parts.join(" ") }
-}
-
-fn status(app: App) -> Run {
-  if app.notice is some(notice) {
-    style = if notice is :hint(_) { board.hint_style } else { board.blocked_style }
-    return Run { text: explain(notice), style }
-  }
-
-  if app.mode is :confirming_quit {
-    return Run { text: "Press q again to quit.", style: board.cursor_style }
-  }
-
-  if app.mode is :confirming_restart {
-    return Run { text: "Start this tangle over? Press y or n.", style: board.cursor_style }
-  }
-
-  round = app.game.round
-  if app.mode is :confirming_call {
-    text = "Call it a knot? It's final, and a wrong call costs {round.stake()}. Press y or n."
-    return Run { text, style: board.cursor_style }
-  }
-
-  if app.mode is :watching(stage, _) {
-    if stage == 0 {
-      return Run { text: "It's a {round.puzzle.shape.title}.", style: board.kink_style }
-    }
-
-    return Run { text: "Retracing the scramble: {stage.with_noun("move", "moves")} to go." }
-  }
-
-  (text, style) = match round.outcome {
-    :open => return advice(round)
-    :untied => ("A plain loop, and you untied it!", board.kink_style)
-    :called(_) => ("Right, it's a {round.puzzle.shape.title}!", board.kink_style)
-    :miscalled => ("Wrong, it's a plain loop.", board.blocked_style)
-  }
-
-  sign = if round.points() > 0 { "+" } else { "" }
-  Run { text: "{text} {sign}{round.points()} points. Press Enter for the next.", style }
-}
-
-fn advice(round: Round) -> Run {
-  if round.moves.is_empty() {
-    return Run { text: "Knot or plain loop? Shrink the cord to a square, or call it a knot." }
-  }
-
-  kinks = round.cord().kinks().size
-  if kinks == 0 {
-    return Run { text: "Slide the strands until a run is just one step long." }
-  }
-
-  Run { text: "{kinks.with_noun("kink", "kinks")} to remove.", style: board.kink_style }
-}
-
-fn explain(notice: Notice) -> Text {
-  match notice {
-    :refused(:swap(line)) =>
-      "Blocked: those {line.axis.name}s overlap, and neither is inside the other."
-    :refused(_) => "There's no kink to remove. A kink is a run that's just one step long."
-    :already_square | :hint(:square) =>
-      "The square is as small as it gets. Press Enter for the next."
-    :nothing_to_undo => "There are no moves to undo."
-    :not_settled => "Untie this one first, or call it a knot."
-    :hint(:lead(lead)) => {
-      distance = lead.distance.with_noun("move", "moves")
-      "Hint: press {how_to_make(lead.move)}. A kink is {distance} away."
-    }
-    :hint(:kink(line)) => "Hint: press {how_to_make(:remove_kink(line))}."
-    :hint(:dead_end) => "Dead end: no kink can be reached from here."
-    :hint(:not_found) => "No hint found."
-  }
-}
-
-// A hint leaves the cursor on the first line of a swap.
-fn how_to_make(move: Move) -> Str {
-  match move {
-    :swap(line) if line.axis is :row => "s to slide this row down"
-    :swap(_) => "d to slide this column right"
-    :roll(:row, :back) => "W to roll the grid up"
-    :roll(:row, :on) => "S to roll the grid down"
-    :roll(:column, :back) => "A to roll the grid left"
-    :roll(:column, :on) => "D to roll the grid right"
-    :remove_kink(_) => "space to remove this kink"
-  }
 }
 
 // Each group takes one line at 80 columns and two at 40. Any more would come out of the board.
@@ -239,17 +153,17 @@ fn key_rows(app: App) {
 // Goes on to another line if it has to, but never between a key and its meaning.
 fn key_row(keys: [(Str, Str)]) {
   ui.with_size(height: :fit, (columns, _) => {
-    var runs = List<Run>()
+    var pieces = List<tui.Run>()
     for (key, meaning) in keys {
-      width = runs.sum(run => run.text.char_count()) + "{key_gap}{key} {meaning}".char_count()
-      if not runs.is_empty() and width > columns {
-        ui.styled_text(replace(edit runs, []), align: :center)
+      width = pieces.sum(piece => piece.text.char_count()) + "{key_gap}{key} {meaning}".char_count()
+      if not pieces.is_empty() and width > columns {
+        ui.styled_text(replace(edit pieces, []), align: :center)
       }
 
-      if not runs.is_empty() { runs.push(Run { text: key_gap }) }
-      runs += [Run { text: key, style: bold }, Run { text: " {meaning}", style: dim }]
+      if not pieces.is_empty() { pieces.push(tui.Run { text: key_gap }) }
+      pieces += [tui.Run { text: key, style: bold }, tui.Run { text: " {meaning}", style: dim }]
     }
 
-    ui.styled_text(runs, align: :center)
+    ui.styled_text(pieces, align: :center)
   })
 }
