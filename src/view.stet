@@ -1,40 +1,13 @@
-// What the screen shows, and what each key does.
+// What the screen shows: the header, the board, the status line and the list of keys.
 import bytes { encode_to, try_decode }
 import extra/term_ui as ui
-import extra/tui { Key, Style }
-import ./app { Action, App }
+import extra/tui { Style }
+import ./app { App }
 import ./board
 import ./help
+import ./keys
 import ./layout { Offset }
 import ./status
-
-pub const bindings: List<(Key, Action)> = [
-  (:up, :select(:row, :back)),
-  (:down, :select(:row, :on)),
-  (:left, :select(:column, :back)),
-  (:right, :select(:column, :on)),
-  (:char('w'), :slide(:row, :back)),
-  (:char('s'), :slide(:row, :on)),
-  (:char('a'), :slide(:column, :back)),
-  (:char('d'), :slide(:column, :on)),
-  (:char('W'), :roll(:row, :back)),
-  (:char('S'), :roll(:row, :on)),
-  (:char('A'), :roll(:column, :back)),
-  (:char('D'), :roll(:column, :on)),
-  (:char(' '), :remove_kink),
-  (:char('u'), :undo),
-  (:backspace, :undo),
-  (:char('h'), :ask_for_hint),
-  (:char('k'), :ask_to_call),
-  (:char('r'), :ask_to_restart),
-  (:char('y'), :confirm),
-  (:char('n'), :dismiss),
-  (:escape, :dismiss),
-  (:enter, :next_tangle),
-  (:char('v'), :watch_answer),
-  (:char('?'), :toggle_help),
-  (:char('q'), :quit),
-]
 
 const answer_pace = 250ms
 const longest_answer = 30s
@@ -47,16 +20,7 @@ const dim = Style { dim: true }
 
 // This runs again after every key or timer, so it changes the state only inside a handler.
 pub fn show(edit app: App) {
-  for (key, action) in bindings {
-    // The help and the replay take these for scrolling.
-    if app.mode is :reading_help(_) and key is :up | :down { continue }
-    if app.mode is :watching(_, _) and action is :select(_, _) { continue }
-    if ui.is_pressed(key) { app.act(action) }
-  }
-
-  // Some terminals send this for Backspace.
-  if ui.is_pressed(:char('h'), mods: :ctrl) { app.act(:undo) }
-
+  keys.handle(edit app)
   if app.mode is :finished { ui.quit() }
 
   if app.mode is :watching(stage, _) and stage > 0 { play_answer(edit app) }
@@ -82,8 +46,8 @@ fn tangle(app: App) {
 // Shows the answer's current stage, and takes the arrows.
 fn replay(edit app: App, scroll: Offset) {
   ui.with_size((columns, rows) => {
-    for (key, action) in bindings {
-      if action is :select(axis, way) and ui.is_pressed(key) {
+    for (key, axis, way) in keys.arrow_keys {
+      if ui.is_pressed(key) {
         app.scroll_answer(scroll.stepped(axis, way, columns, rows, app.cord_on_show().size()))
       }
     }
@@ -138,23 +102,23 @@ fn key_rows(app: App) {
     ("W A S D", "roll"),
     ("u", "undo"),
   ])
-  var keys: List<(Str, Str)> = [("space", "remove kink"), ("h", "hint"), ("r", "restart")]
+  var entries: List<(Str, Str)> = [("space", "remove kink"), ("h", "hint"), ("r", "restart")]
   if app.game.round.outcome is :open {
-    keys.push(("k", "it's a knot!"))
+    entries.push(("k", "it's a knot!"))
   } else {
-    keys.push(if is_watching { ("esc", "stop") } else { ("v", "answer") })
-    keys.push(("enter", "next"))
+    entries.push(if is_watching { ("esc", "stop") } else { ("v", "answer") })
+    entries.push(("enter", "next"))
   }
 
-  keys += [("?", "help"), ("q", "quit")]
-  key_row(keys)
+  entries += [("?", "help"), ("q", "quit")]
+  key_row(entries)
 }
 
 // Goes on to another line if it has to, but never between a key and its meaning.
-fn key_row(keys: [(Str, Str)]) {
+fn key_row(entries: [(Str, Str)]) {
   ui.with_size(height: :fit, (columns, _) => {
     var pieces = List<tui.Run>()
-    for (key, meaning) in keys {
+    for (key, meaning) in entries {
       width = pieces.sum(piece => piece.text.char_count()) + "{key_gap}{key} {meaning}".char_count()
       if not pieces.is_empty() and width > columns {
         ui.styled_text(replace(edit pieces, []), align: :center)

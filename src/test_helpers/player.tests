@@ -6,9 +6,10 @@ import ../arrows { ArrowMender, Arrows }
 import ../game { Game, Level }
 import ../grid { Line, Move }
 import ../hint { hint_for }
+import ../keys { arrow_keys, bindings }
 import ../puzzle { Puzzle }
 import ../round { Round }
-import ../view { bindings }
+import ../view
 
 pub const up = "\x1b[A"
 pub const down = "\x1b[B"
@@ -16,7 +17,8 @@ pub const right = "\x1b[C"
 pub const left = "\x1b[D"
 
 // Every key that the game takes.
-pub const game_keys: List<Key> = bindings.map(binding => binding.0)
+pub const game_keys: List<Key> =
+  arrow_keys.map(arrow => arrow.0) + bindings.map(binding => binding.0)
 
 pub data Player { app: App, session: ui.Session, mender: ArrowMender = ArrowMender.new() }
 
