@@ -1,17 +1,16 @@
 import random
 import ./puzzle { Puzzle }
-import ./round { Round }
+import ./test_helpers/samples { game_with }
 
 // An 8 by 8 trefoil, with three kinks added anywhere.
 fn kinked_game(seed: u64) -> Game {
-  var rng = random.new(seed), puzzle = Puzzle.new(:trefoil), game = Game.new(1, 1)
+  var rng = random.new(seed), puzzle = Puzzle.new(:trefoil)
   for size in 5..8 {
     line = Line { axis: Axis.all[rng.below(2)], place: rng.below(size + 1) }
     expect puzzle.twist(:add_kink(line, rng.below(size), Way.all[rng.below(2)]))
   }
 
-  game.round = Round.new(puzzle)
-  game
+  game_with(puzzle)
 }
 
 // A strand is known by how far along the cord it is, wherever it lies on the grid.

@@ -1,5 +1,5 @@
 import ./grid { Grid }
-import ./test_helpers/samples { scrambled }
+import ./test_helpers/samples { game_with, scrambled }
 
 // As if a long game had been played up to here. Only this file may write these fields.
 pub fn skip_ahead(edit game: Game, level: Level, points: Int) {
@@ -23,8 +23,7 @@ test "tangles get bigger with each win, and the points add up" {
 }
 
 test "a wrong call costs points, and the next tangle is the same size" {
-  var game = Game.new(1, 1)
-  game.round = Round.new(scrambled(:plain_loop))
+  var game = game_with(scrambled(:plain_loop))
   game.round.call_knot()
   expect game.advance() and game.score() == -70 and game.round.cord().size() == 7
 }

@@ -1,8 +1,6 @@
-import random
-import ./scramble { scramble }
 import ./shape { Shape }
 import ./test_helpers/alexander { fingerprint }
-import ./test_helpers/samples { any_grid, retraced, row, trefoil, wandered }
+import ./test_helpers/samples { any_grid, retraced, row, scrambled, trefoil, wandered }
 import ./test_helpers/slow_search { distance_to_kink }
 
 test "a kink, a dead end and the square each have their own answer" {
@@ -46,23 +44,21 @@ test "the hints untie any small loop, and take any small knot to a dead end" (se
 
 test "up to 16 by 16, the hints shrink any tangle to its shape's size, even after bad play" {
   (shape, size) = (each(Shape.all), each(10, 13, 16))
-  var rng = random.new(u64(size + each(0, 100)))
-  cord = followed(wandered(scramble(shape, size, edit rng).tangle(), 200, 1))
+  puzzle = scrambled(shape, size, u64(size + each(0, 100)))
+  cord = followed(wandered(puzzle.tangle(), 200, 1))
   expect cord.size() == shape.grid().size()
   expect hint_for(cord) == if shape.is_knot() { :dead_end } else { :square }
 }
 
 test "a lead's distance is the true one" {
-  var rng = random.new(each(0..10))
-  cord = wandered(scramble(:plain_loop, 9, edit rng).tangle(), 50, 1)
+  cord = wandered(scrambled(:plain_loop, 9, u64(each(0..10))).tangle(), 50, 1)
   :lead(lead) = hint_for(cord) else panic("a scramble hides its kinks")
   expect distance_to_kink(cord) == lead.distance
   expect distance_to_kink(cord.after(lead.move)) == lead.distance - 1
 }
 
 test "cords that are drawn alike get the same hint" {
-  var rng = random.new(each(0..10))
-  cord = wandered(scramble(:plain_loop, 10, edit rng).tangle(), 20, 1)
+  cord = wandered(scrambled(:plain_loop, 10, u64(each(0..10))).tangle(), 20, 1)
   other = retraced(cord, each(1, 4, 9), each(false, true))
   expect other != cord and every place in 0..10 { other.run(row(place)) == cord.run(row(place)) }
   expect hint_for(other) == hint_for(cord)

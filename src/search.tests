@@ -1,7 +1,8 @@
 import random
-import ./scramble { scramble }
 import ./shape { Shape }
-import ./test_helpers/samples { any_grid, grid_of, row, wandered }
+import ./test_helpers/samples {
+  any_grid, grid_of, large_dead_end, row, scrambled, torus_knot, wandered,
+}
 import ./test_helpers/slow_search { distance_to_kink }
 
 // Expects allowed moves that end at a kink, and the rest of the same moves from each cord on the
@@ -34,8 +35,7 @@ test "a cord with a kink needs no moves" {
 
 test "a run from edge to edge is one roll from being a kink" {
   // Every other run of this torus knot is at least three steps long, so no swap makes a kink.
-  places: List<Size> = List.filled_by(11, index => 5 * index % 11)
-  var cord = grid_of(places, places).with_kink(row(3), 0, :on).after(:roll(:column, :back))
+  cord = torus_knot(11, 5).with_kink(row(3), 0, :on).after(:roll(:column, :back))
   expect cord.kinks().is_empty() and cord.run(row(3)).length() == 11
   expect shortest_way(cord) == :way([:roll(:column, :back)])
 }
@@ -60,8 +60,7 @@ type DealtSize = Size where 7 <= it <= 10
 
 test "the way is a shortest one after bad play too" (size: DealtSize, shape: Shape, seed: u64) {
   set_time_limit(120s)
-  var rng = random.new(seed)
-  expect_shortest(wandered(scramble(shape, size, edit rng).tangle(), 40, seed))
+  expect_shortest(wandered(scrambled(shape, size, seed).tangle(), 40, seed))
 }
 
 // Any cord, made harder by exchanging lines at random, whether or not that's an allowed move.
@@ -125,16 +124,13 @@ test "the way is a shortest one even where it's very long" {
 }
 
 test "only beyond 16 by 16 does the search give up" {
-  var rng = random.new(1)
   size = each(16, 17)
-  cord = scramble(:plain_loop, size, edit rng).tangle()
+  cord = scrambled(:plain_loop, size).tangle()
   expect shortest_way(cord) is :way(_)
   expect (shortest_way(cord, max_steps: 0) is :gave_up) == (size == 17)
 }
 
-// No two lines of this torus knot may swap, however it's rolled.
 test "beyond 16 by 16, even a true dead end isn't called one" {
-  places: List<Size> = List.filled_by(17, index => 2 * index % 17)
-  expect distance_to_kink(grid_of(places, places)) is none
-  expect shortest_way(grid_of(places, places), max_steps: 100_000) == :gave_up
+  expect distance_to_kink(large_dead_end()) is none
+  expect shortest_way(large_dead_end(), max_steps: 100_000) == :gave_up
 }

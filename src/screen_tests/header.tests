@@ -1,6 +1,4 @@
 // The top line, with the size, the level, the score and the hints.
-import extra/term_ui as ui
-import ../app { App }
 import ../game { Game, skip_ahead }
 import ../puzzle { Puzzle }
 import ../test_helpers/player { Player }
@@ -24,7 +22,7 @@ test "from 40 columns up the level and the score are whole, and the title and si
 test "at 40 columns a long level, score and total of hints close up to stay whole" {
   var game = Game.new(1, 4)
   skip_ahead(edit game, 1000, -10_000_000)
-  var player = Player { app: App.new(game), session: ui.Session.new((40, 12)) }
+  var player = Player.of(game, (40, 12))
   expect player.press("h").lines()[0].trim() == "Level 1000 Score -10000000 Hints -10"
 }
 

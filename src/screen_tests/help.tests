@@ -1,6 +1,7 @@
 // These read the help off the screen, as a player would.
+import ../game { Game }
 import ../test_helpers/player { Player, down, up }
-import ../test_helpers/samples { scrambled }
+import ../test_helpers/samples { game_with, scrambled }
 
 const every_word = """
   Shrink the cord to a plain square, or decide that it can't be done and call it a knot.
@@ -77,18 +78,14 @@ test "in a small terminal, the down arrow shows all of the help, and Esc goes ba
   expect player.press("\x1b") == board and player.press("?") == top
 }
 
-test "at 80 by 24 the help is all in view, and the arrows change nothing" {
-  var player = Player.start(1, 1)
+test "at 80 by 24 the help is all in view, the arrows change nothing, and it goes away" {
+  var player = Player.of(each(Game.new(1, 1), game_with(scrambled(:trefoil))), (80, 24))
+  board = player.press("")
   screen = player.press("?")
   expect_whole(rows_in_view(screen))
-  expect not screen.contains("for more") and player.press(each(down, up)) == screen
-}
-
-test "the help fits the screen, and goes away" {
-  var player = Player.new(scrambled(:trefoil))
-  start = player.press("")
-  expect player.press("?").contains(each("Shrink the cord", "a knot gets stuck.", "Press Esc"))
-  expect player.press(each("?", "\r", "n")) == start
+  expect screen.contains("Shrink the cord") and screen.contains("a knot gets stuck.")
+  expect not screen.contains("for more") and player.press(each("", down, up)) == screen
+  expect player.press(each("?", "\r", "n")) == board
 }
 
 fn bottom_line(screen: Str) -> Text { screen.lines().last_items(1)[0].trim() }

@@ -1,12 +1,10 @@
 // These press h, and read the hint off the screen as a player would.
-import random
 import ../grid { Grid, Move }
 import ../hint { Lead, hint_for }
 import ../puzzle { starting_from }
-import ../scramble { scramble }
 import ../test_helpers/picture { Picture }
 import ../test_helpers/player { Player, down, left, named_key, right, words_of }
-import ../test_helpers/samples { column, grid_of, row, wandered }
+import ../test_helpers/samples { column, grid_of, large_dead_end, row, scrambled, wandered }
 
 fn press_named_key(edit player: Player) -> Text {
   player.press(named_key(player.press("")) else panic("no key is named"))
@@ -95,8 +93,7 @@ test "a hint names each of the rolls, where that's the shortest way" {
   var keys = Set<Text>()
   for seed in 0..200 {
     if keys.size == 4 { break }
-    var rng = random.new(u64(seed))
-    start = wandered(scramble(:plain_loop, 10, edit rng).tangle(), 200, 1)
+    start = wandered(scrambled(:plain_loop, 10, u64(seed)).tangle(), 200, 1)
     for cord in rolls_of(start) + rolls_of(transposed(start)) {
       if hint_for(cord) is not :lead(Lead { move: :roll(_, _), .. }) { continue }
       var player = Player.new(starting_from(cord))
@@ -111,8 +108,7 @@ test "a hint names each of the rolls, where that's the shortest way" {
 
 test "a large grid where the search gives up gets no hint, for free, and keeps its cursor" {
   set_time_limit(120s)
-  places: List<Size> = List.filled_by(17, index => 2 * index % 17)
-  var player = Player.new(starting_from(grid_of(places, places)))
+  var player = Player.new(starting_from(large_dead_end()))
   cursor = player.app.cursor
   expect player.press("h").contains("No hint found.") and player.app.cursor == cursor
   expect not player.press("").contains("Hints")

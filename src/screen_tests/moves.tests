@@ -1,8 +1,6 @@
 // Selecting, sliding, rolling and undoing.
-import random
 import ../grid { Grid, Spot }
 import ../puzzle { Puzzle }
-import ../scramble { scramble }
 import ../shape { Shape }
 import ../test_helpers/player { Player, down, left, right, up }
 import ../test_helpers/samples { column, one_kink, row, scrambled }
@@ -32,8 +30,7 @@ test "capitals roll the whole grid" {
 }
 
 test "the keys can solve a dealt loop" {
-  var rng = random.new(each(0..6))
-  puzzle = scramble(:plain_loop, each(7, 11), edit rng)
+  puzzle = scrambled(:plain_loop, each(7, 11), u64(each(0..6)))
   var player = Player.new(puzzle)
   for stage, move in reverse puzzle.moves_back {
     _ = player.press(player.keys_for(move))

@@ -1,21 +1,26 @@
 // When q quits, and when it asks first.
+import ../game { Game }
 import ../test_helpers/picture { Picture }
 import ../test_helpers/player { Player, game_keys }
-import ../test_helpers/samples { scrambled }
+import ../test_helpers/samples { game_with, scrambled }
 
-test "it takes two presses of q to quit in the middle of a tangle" {
-  var player = Player.new(scrambled(:trefoil))
-  expect player.press("Wquq").contains("Knot or plain loop?") and player.session.has_quit()
-
-  player = Player.new(scrambled(:trefoil))
-  expect player.press("WqWq").contains("Press q again") and not player.session.has_quit()
-  _ = player.press("q")
+test "on any screen, q asks just when there's something to lose" {
+  (keys, has_something_to_lose) = each(
+    ("", false),
+    ("Wu", false),
+    ("Wqu", false),
+    ("W", true),
+    ("WqW", true),
+    ("ky", true),
+    ("ky\r", true),
+  )
+  size = each((80, 24), (40, 12))
+  var player = Player.of(each(Game.new(1, 1), game_with(scrambled(:trefoil))), size)
+  _ = player.press(keys + each("", "?", "v", "k", "r", "\r?"))
+  if has_something_to_lose { player.expect_q_to_ask() }
+  screen = player.press("q")
   expect player.session.has_quit()
-}
-
-test "it takes two presses of q to give up points, even before the first move" {
-  var player = Player.new(scrambled(:trefoil))
-  expect player.press("ky\rq").contains("Press q again") and not player.session.has_quit()
+  if not has_something_to_lose { expect screen.contains("Knot or plain loop?") }
 }
 
 test "q asks after the verdict, and a second q quits" {
@@ -40,16 +45,6 @@ test "q asks in the replay, and another key withdraws the question and does its 
   expect player.app.game.round.moves == [:roll(:row, :back)]
   Picture(player.look()).expect_cord(player.app.cord())
   player.expect_q_to_ask()
-}
-
-test "on any screen, q asks just when there's something to lose" {
-  (keys, has_something_to_lose) =
-    each(("", false), ("Wu", false), ("W", true), ("ky", true), ("ky\r", true))
-  var player = Player.start(1, 1, each((80, 24), (40, 12)))
-  _ = player.press(keys + each("", "?", "v", "k", "r", "\r?"))
-  if has_something_to_lose { player.expect_q_to_ask() }
-  _ = player.press("q")
-  expect player.session.has_quit()
 }
 
 test "after one q, every other key does just what it would have done" {

@@ -8,8 +8,8 @@ import ../grid { Line, Move }
 import ../hint { hint_for }
 import ../keys { arrow_keys, bindings }
 import ../puzzle { Puzzle }
-import ../round { Round }
 import ../view
+import ./samples { game_with }
 
 pub const up = "\x1b[A"
 pub const down = "\x1b[B"
@@ -22,15 +22,17 @@ pub const game_keys: List<Key> =
 
 pub data Player { app: App, session: ui.Session, mender: ArrowMender = ArrowMender.new() }
 
-pub fn Player.new(take puzzle: Puzzle, size: (Int, Int) = (80, 24)) -> Player {
-  var game = Game.new(1, 1)
-  game.round = Round.new(puzzle)
+pub fn Player.of(take game: Game, size: (Int, Int)) -> Player {
   Player { app: App.new(game), session: ui.Session.new(size) }
+}
+
+pub fn Player.new(take puzzle: Puzzle, size: (Int, Int) = (80, 24)) -> Player {
+  Player.of(game_with(puzzle), size)
 }
 
 // As the program begins, given --level and --seed.
 pub fn Player.start(level: Level, seed: u64, size: (Int, Int) = (80, 24)) -> Player {
-  Player { app: App.new(Game.new(level, seed)), session: ui.Session.new(size) }
+  Player.of(Game.new(level, seed), size)
 }
 
 pub fn Player.look(edit self) -> Frame {

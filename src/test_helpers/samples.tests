@@ -1,8 +1,10 @@
 // Grids and puzzles for the tests.
 import random
+import ../game { Game }
 import ../grid { Grid, Line }
 import ../puzzle { Puzzle }
-import ../scramble { scramble }
+import ../round { Round }
+import ../scramble { TangleSize, scramble }
 import ../search { shortest_way }
 import ../shape { Shape }
 import ./slow_search { shifts }
@@ -18,6 +20,15 @@ pub fn column(place: Size) -> Line { Line { axis: :column, place } }
 
 pub fn trefoil() -> Grid { grid_of([0, 2, 4, 1, 3], [0, 2, 4, 1, 3]) }
 
+// The cord goes `stride` lines on at each turn, around the edges.
+pub fn torus_knot(size: Size, stride: Size) -> Grid {
+  places: List<Size> = List.filled_by(size, index => stride * index % size)
+  grid_of(places, places)
+}
+
+// No two of its lines may swap, however it's rolled, but it's too large to be called a dead end.
+pub fn large_dead_end() -> Grid { torus_knot(17, 2) }
+
 // Any cord at all, and not just one that the game would deal.
 pub fn any_grid(size: SmallSize, seed: u64) -> Grid {
   var rng = random.new(seed)
@@ -25,9 +36,16 @@ pub fn any_grid(size: SmallSize, seed: u64) -> Grid {
   grid_of(rng.sample(lines, size), rng.sample(lines, size))
 }
 
-pub fn scrambled(shape: Shape) -> Puzzle {
-  var rng = random.new(1)
-  scramble(shape, 7, edit rng)
+pub fn scrambled(shape: Shape, size: TangleSize = 7, seed: u64 = 1) -> Puzzle {
+  var rng = random.new(seed)
+  scramble(shape, size, edit rng)
+}
+
+// A game at level 1 that begins with this puzzle, in place of the one that was dealt.
+pub fn game_with(take puzzle: Puzzle) -> Game {
+  var game = Game.new(1, 1)
+  game.round = Round.new(puzzle)
+  game
 }
 
 // The same drawing, with the cord followed from another corner, and perhaps the other way around.
