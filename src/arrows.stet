@@ -4,8 +4,31 @@ import screen_io { ScreenIo }
 
 const arrow_start = "\x1b["
 
-// The terminal, with its arrows mended. Tasks share it and it waits, so `Arrows` keeps its state.
+pub data Mender { last_bytes: (u8, u8) = (0, 0) }
+
+// Starts an arrow again just before its letter, if it began in an earlier piece. It doesn't matter
+// whether the parser is still waiting: the first start is then none of the game's keys, or an Esc.
+pub fn Mender.mend(edit self, piece: [u8]) -> List<u8> {
+  var mended = List<u8>()
+  for at, byte in piece {
+    ends_arrow = @last_bytes is ('\x1b', '[' | 'O') and byte is 'A'..='D'
+
+    // Any later in the piece, a letter has the whole of its start in front of it already.
+    began_earlier = at < arrow_start.size
+    if ends_arrow and began_earlier { mended.extend(arrow_start) }
+    mended.push(byte)
+    @last_bytes = (@last_bytes.1, byte)
+  }
+
+  mended
+}
+
+// The terminal, with its arrows mended.
 pub data MendedScreen {}
+
+// Tasks share the screen and its reads wait, so it can't keep the Mender in a field.
+shared port SharedMender = Mender { mend }
+default SharedMender = Mender {}
 
 pub MendedScreen is ScreenIo {
   forward size, palette, is_full_screen, hold, release, draw, write, wait_for_resize, suspend
@@ -13,35 +36,8 @@ pub MendedScreen is ScreenIo {
   fn read(self, max_bytes: Size) -> ScreenIo.read {
     // Mending can add one start of an arrow.
     match ScreenIo.read(max(max_bytes - arrow_start.size, 1)) {
-      :bytes(piece) => :bytes(Arrows.mend(piece))
+      :bytes(piece) => :bytes(SharedMender.mend(piece))
       other => other
     }
-  }
-}
-
-pub port Arrows {
-  mend(piece: [u8]) -> List<u8>
-}
-
-pub shared type ArrowMender { last_bytes: (u8, u8) }
-
-pub fn ArrowMender.new() -> ArrowMender { ArrowMender { last_bytes: (0, 0) } }
-
-pub ArrowMender is Arrows {
-  // Starts an arrow again just before its letter, if it began in an earlier piece. It doesn't
-  // matter whether the parser is still waiting: the first start is then none of the game's keys, or
-  // an Esc.
-  fn mend(edit self, piece: [u8]) -> List<u8> {
-    var mended = List<u8>()
-    for at, byte in piece {
-      if at < 2 and @last_bytes is ('\x1b', '[' | 'O') and byte is 'A'..='D' {
-        mended.extend(arrow_start)
-      }
-
-      mended.push(byte)
-      @last_bytes = (@last_bytes.1, byte)
-    }
-
-    mended
   }
 }

@@ -7,7 +7,7 @@ import screen_io { ScreenIo }
 import terminal
 import extra/term_ui as ui
 import ./app { App }
-import ./arrows { ArrowMender, Arrows, MendedScreen }
+import ./arrows { MendedScreen }
 import ./game { Game }
 import ./view
 
@@ -28,7 +28,7 @@ const time_to_stop = 5s
 // Takes over the terminal, runs the view until it ends, and then puts the terminal back.
 fn run_on_screen(edit app: App) -> ui.Ending {
   (ending, received) = terminal.full_screen(time_to_stop, screen => with ScreenIo = screen.io() {
-    with Arrows = ArrowMender.new(), ScreenIo = MendedScreen {} {
+    with ScreenIo = MendedScreen {} {
       ui.run(
         edit app,
         ui.Options { uses_mouse: false, uses_alt: false },

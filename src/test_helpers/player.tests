@@ -2,7 +2,7 @@
 import extra/term_ui as ui
 import extra/tui { Frame, Key }
 import ../app { App }
-import ../arrows { ArrowMender, Arrows }
+import ../arrows { Mender }
 import ../game { Game, Level }
 import ../grid { Line, Move }
 import ../hint { hint_for }
@@ -20,7 +20,7 @@ pub const left = "\x1b[D"
 pub const game_keys: List<Key> =
   arrow_keys.map(arrow => arrow.0) + bindings.map(binding => binding.0)
 
-pub data Player { app: App, session: ui.Session, mender: ArrowMender = ArrowMender.new() }
+pub data Player { app: App, session: ui.Session, mender: Mender = Mender {} }
 
 pub fn Player.of(take game: Game, size: (Int, Int)) -> Player {
   Player { app: App.new(game), session: ui.Session.new(size) }
@@ -41,8 +41,7 @@ pub fn Player.look(edit self) -> Frame {
 
 // Returns the text on the screen afterward.
 pub fn Player.press(edit self, keys: Str) -> Text {
-  mended = with Arrows = edit @mender { Arrows.mend(keys) }
-  @session.send_keys(mended.utf8_lossy(), uses_alt: false)
+  @session.send_keys(@mender.mend(keys).utf8_lossy(), uses_alt: false)
   @look().text()
 }
 
