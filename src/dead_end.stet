@@ -91,10 +91,11 @@ fn one_move_from(cord: Grid) -> List<Grid> {
     if cord.allows(move) and move is not :remove_kink(_) { result.has(cord.after(move)) }
   }
 
-  along(cord, :row) + along(cord, :column)
+  after_each_swap_or_roll(cord, :row) + after_each_swap_or_roll(cord, :column)
 }
 
-fn along(cord: Grid, axis: Axis) -> List<Grid> {
+// The cords that one allowed swap or roll of the rows, or of the columns, leads to.
+fn after_each_swap_or_roll(cord: Grid, axis: Axis) -> List<Grid> {
   var cords: List<Grid> = [cord.after(:roll(axis, :back)), cord.after(:roll(axis, :on))]
   for place in 0..cord.size() {
     invariant cords.has(cord.after(:roll(axis, :back))) and cords.has(cord.after(:roll(axis, :on)))

@@ -1,6 +1,6 @@
 import ./shape { Shape }
 import ./test_helpers/alexander { fingerprint }
-import ./test_helpers/samples { any_grid, retraced, row, scrambled, trefoil, wandered }
+import ./test_helpers/samples { any_grid, row, scrambled, traced_from_corner, trefoil, wandered }
 import ./test_helpers/slow_search { distance_to_kink }
 
 test "a kink, a dead end and the square each have their own answer" {
@@ -59,7 +59,7 @@ test "a lead's distance is the true one" {
 
 test "cords that are drawn alike get the same hint" {
   cord = wandered(scrambled(:plain_loop, 10, u64(each(0..10))).tangle(), 20, 1)
-  other = retraced(cord, each(1, 4, 9), each(false, true))
+  other = traced_from_corner(cord, each(1, 4, 9), each(false, true))
   expect other != cord and every place in 0..10 { other.run(row(place)) == cord.run(row(place)) }
   expect hint_for(other) == hint_for(cord)
 }

@@ -1,4 +1,4 @@
-import ./test_helpers/samples { retraced, row, scrambled }
+import ./test_helpers/samples { row, scrambled, traced_from_corner }
 
 fn Round.solve(edit self) {
   for move in @puzzle.moves_back.reversed() { expect @play(move) }
@@ -50,7 +50,7 @@ test "starting over leaves nothing to undo, and the rows removed before it earn 
 test "a hint is free for a cord that's drawn like one that was paid for" {
   var round = Round.new(scrambled(:plain_loop))
   hint = round.take_hint()
-  round.stages[0] = Frozen.of(retraced(round.cord(), 3, each(false, true)))
+  round.stages[0] = Frozen.of(traced_from_corner(round.cord(), 3, each(false, true)))
   expect round.take_hint() == hint and round.hint_costs == 10
 }
 

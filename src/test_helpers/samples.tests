@@ -48,8 +48,8 @@ pub fn game_with(take puzzle: Puzzle) -> Game {
   game
 }
 
-// The same drawing, with the cord followed from another corner, and perhaps the other way around.
-pub fn retraced(cord: Grid, skipped: Size, is_backward: Bool) -> Grid {
+// The same drawing, traced from `skipped` columns further along the cord, and perhaps backward.
+pub fn traced_from_corner(cord: Grid, skipped: Size, is_backward: Bool) -> Grid {
   size = cord.size()
   (step, row_offset) = if is_backward { (-1, -1) } else { (1, 0) }
   grid_of(
