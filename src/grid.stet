@@ -3,8 +3,8 @@
 // The cord runs down or up its first column to its first row, along that row to its second column,
 // and so on, until its last row leads back to its first column. So it can only be one closed loop.
 // Crossings aren't stored, since the vertical strand is always on top.
+import ./drawings { drawing_decides_grid, tracing_keeps_drawing }
 import ./order { Order }
-import ./tracing { tracing_keeps_drawing }
 
 pub table Axis | across: Axis {
   row          | :column
@@ -133,6 +133,13 @@ pub spec fn starts_at_top_left(cord: Grid) -> Bool {
 // The same drawing, traced from the left end of its top row.
 pub fn Grid.retraced(self) -> Grid {
   claim starts_at_top_left(result) and are_drawn_alike(result, self)
+
+  // **Nothing is left of where the cord began before,** since no other grid could be the result.
+  claim every other: Grid {
+    if starts_at_top_left(other) and are_drawn_alike(other, result) { other == result }
+  } by {
+    drawing_decides_grid(other, result)
+  }
 
   top = @rows.index_of(0)
   left = @columns.index_of(@run_at(:row, top).low)

@@ -1,10 +1,10 @@
 // A tangle, together with the way back to the shape that it was made from.
+import ./drawings { moves_go_by_drawing }
 import ./grid { Axis, Grid, Line, Move, Way, are_drawn_alike, starts_at_top_left }
-import ./knots/knotted { moves_keep_balance }
+import ./knots/knotted { balance_goes_by_drawing, moves_keep_balance }
 import ./knots/known { known_knots_balance }
 import ./knots/weights { can_balance }
 import ./shape { Shape }
-import ./tracing { balance_goes_by_drawing, moves_go_by_drawing }
 
 // `stages` begins with the shape and ends with the tangle, and `moves_back[i]` leads from stage
 // `i + 1` to stage `i`.

@@ -2,8 +2,8 @@
 //
 // A *strip* is the room between two neighboring lines. Strip 0 comes before the first line, and
 // strip `size` after the last. A cell is where a strip between rows meets one between columns.
+import ../drawings { is_rolled, is_swapped, is_unkinked, opened_up, run_of, runs_meet }
 import ../grid { Axis, Grid, Line, Run }
-import ./runs { is_rolled, is_swapped, is_unkinked, opened_up, run_of, runs_meet }
 
 // Whether the run goes across this strip.
 pub spec fn spans(run: Run, strip: Int) -> Bool { run.low < strip <= run.high }

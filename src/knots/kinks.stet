@@ -1,9 +1,9 @@
 // Removing a kink keeps a cord's weights in balance, and so does adding one.
 //
 // Throughout, `big` has the kink in `line`, and `small` is the same cord without it.
+import ../drawings { closed_up, is_unkinked, opened_up, run_of }
 import ../grid { Grid, Line }
 import ./inside { axes_agree, inside_after_removal, is_inside, last_strip_is_outside }
-import ./runs { closed_up, is_unkinked, opened_up, run_of }
 import ./weights { balances, can_balance, is_level, is_multiple, is_trivial, load, share }
 
 // The strip that the kink spans, which goes when the kink does.

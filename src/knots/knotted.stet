@@ -1,11 +1,13 @@
 // The proof that a knot can't be undone. Each known knot has weights that balance, no allowed move
 // changes whether a cord has some, and the square has none. It holds for grids of any size.
-import ../grid { Grid, Move }
+import ../drawings {
+  cut_of, removal_keeps_other_runs, roll_carries_runs, runs_are_the_drawing, swap_exchanges_runs,
+}
+import ../grid { Grid, Move, are_drawn_alike }
 import ./kinks { adding_keeps_balance, removal_keeps_balance }
 import ./rolls { roll_keeps_balance }
-import ./runs { cut_of, removal_keeps_other_runs, roll_carries_runs, swap_exchanges_runs }
 import ./swaps { swap_keeps_balance }
-import ./weights { Weights, balances, can_balance }
+import ./weights { Weights, balances, can_balance, load }
 
 pub proof fn moves_keep_balance(cord: Grid, move: Move) {
   require cord.allows(move)
@@ -40,5 +42,21 @@ pub proof fn moves_keep_balance(cord: Grid, move: Move) {
     }
 
     if move is :remove_kink(line) { adding_keeps_balance(cord, after, line, weights.values) }
+  }
+}
+
+// The mark of a true knot is in the drawing too.
+pub proof fn balance_goes_by_drawing(a: Grid, b: Grid) {
+  require are_drawn_alike(a, b)
+
+  claim if can_balance(b) { can_balance(a) }
+
+  runs_are_the_drawing(a, b, :column)
+  prove every weights: Weights {
+    if balances(b, weights.values) { can_balance(a) }
+  } by {
+    prove every y in 0..=a.size() {
+      load(a, weights.values, y, a.size() + 1) == load(b, weights.values, y, a.size() + 1)
+    }
   }
 }

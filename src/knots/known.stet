@@ -1,8 +1,8 @@
 // Weights that balance each known knot.
+import ../drawings { run_of }
 import ../grid { Grid }
 import ../shape { Shape }
 import ./inside { is_inside, spans }
-import ./runs { run_of }
 import ./weights { can_balance, is_multiple, load, modulus }
 
 // A prime, and weights that balance modulo it. They were found by search, and the prover checks

@@ -1,7 +1,7 @@
 // A roll keeps a cord's weights in balance.
+import ../drawings { is_rolled }
 import ../grid { Axis, Grid }
 import ./inside { axes_agree, inside_after_roll, is_inside, last_strip_is_outside, unrolled }
-import ./runs { is_rolled }
 import ./weights { balances, can_balance, is_multiple, is_trivial, load }
 
 // A roll of the rows turns some strips between columns inside out, so their weights change sign.

@@ -1,7 +1,7 @@
 // An allowed swap keeps a cord's weights in balance.
+import ../drawings { is_swapped, run_of }
 import ../grid { Grid, Line, are_clear, are_nested }
 import ./inside { axes_agree, inside_after_swap, is_inside }
-import ./runs { is_swapped, run_of }
 import ./weights { balances, can_balance, is_multiple, is_trivial, load, share }
 
 // After a swap, the strip between the two lines is the sum of two of the three old strips around
